@@ -1,0 +1,20 @@
+# Notes
+
+## Open questions about the spec
+- **Must files survive a restart?** The spec only speaks of "bookkeeping". I took that to mean a
+  catalog that's kept on the device, so a disk can be mounted again, even after a power cut.
+- **Is a removed file still "live"?** Here it is until the next sync, if an earlier sync saved it,
+  because a power cut would bring it back. A break and a trim both sync first.
+- **Which discards are "likely to be wasted"?** Those of as many empty regions as the server has
+  lately needed again. See `horizon` in README.md.
+- **Should live data be moved to empty a region?** The spec only steers new files, so nothing is
+  moved. One long-lived block keeps its region billed until new files fill the rest.
+
+## Rules that must always hold
+1. A discard never covers a live block: I read back what I wrote, until I remove the file.
+2. No block is reused while its discard is in flight.
+3. Only whole, aligned regions are discarded.
+4. After a full trim, I'm billed for exactly the regions that hold live data or bookkeeping.
+5. I'm not billed for another region while a partly used one has room.
+6. Discards are sent only in a break or a trim, and a break sends only what should end in time.
+7. A power cut loses nothing that I synced.

@@ -1,0 +1,3 @@
+// A file system for thinly provisioned disks, which gives freed space back.
+
+pub module
