@@ -1,0 +1,63 @@
+// What the file system needs from a thinly provisioned disk.
+
+pub module
+
+// The smallest block has room for the file system's header. The other limits only keep a byte's
+// address within an Int.
+pub type BlockSize = Int where 64 <= it <= 1 << 20
+pub type RegionBlocks = Int where 1 <= it <= 1 << 30
+pub type RegionCount = Int where 1 <= it <= 1 << 30
+
+// A disk is read and written in blocks, and billed and discarded in regions.
+pub data Geometry {
+  block_size: BlockSize = 4096,
+  region_blocks: RegionBlocks = 1024,
+  region_count: RegionCount,
+} where region_blocks * region_count <= 1 << 42
+
+pub fn Geometry.block_count(self) -> Int { @region_blocks * @region_count }
+pub fn Geometry.region_bytes(self) -> Int { @region_blocks * @block_size }
+
+// The blocks from `first` up to `end`, which isn't included.
+pub data Extent { first: Int, end: Int }
+
+pub fn Extent.size(self) -> Int { @end - @first }
+
+// How long one discard takes. It pays for `setup` once, however many extents it carries.
+pub data DiscardCost { setup: Duration = 20ms, per_region: Duration = 5ms }
+  where setup >= 0s and per_region >= 0s
+
+pub fn DiscardCost.time_for(self, regions: Int) -> Duration { @setup + @per_region * regions }
+
+pub data DeviceError { reason: Text }
+
+DeviceError is Shown {
+  fn text(self) -> Text { "the device failed: {@reason}" }
+}
+
+pub port Device {
+  geometry() readonly -> Geometry
+  discard_cost() readonly -> DiscardCost
+
+  // The time since any fixed moment. It never goes back.
+  now() readonly -> Duration
+
+  // A region is billed from its first write until a discard of it has finished.
+  is_billed(region: Int) readonly -> Bool
+
+  // These transfer whole blocks, starting with block `first`.
+  read(first: Int, edit bytes: [u8]) fails DeviceError
+  write(first: Int, bytes: [u8]) fails DeviceError
+
+  // Makes every earlier write durable. Until then, a power cut may leave each of a write's bytes
+  // either old or new.
+  flush() fails DeviceError
+
+  // Queues one notice that these extents can be forgotten, and returns without waiting for it.
+  // Discards finish in the order that they were sent, but later writes may overtake them.
+  discard(extents: [Extent]) fails DeviceError
+  discards_in_flight() readonly -> Size
+
+  // Waits until the oldest discard that's in flight has finished, if there is one.
+  wait_for_discard() fails DeviceError
+}

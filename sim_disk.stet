@@ -1,0 +1,183 @@
+// A thinly provisioned disk in memory, with a clock of its own and a meter for what it costs.
+//
+// It works through its discards one at a time. A read, a write or a flush is blocked until the
+// discard that's running has finished, and then overtakes the others. The disk panics if it's used
+// against its rules, so that a test notices.
+
+pub module
+
+import ./device { Device, DeviceError, DiscardCost, Extent, Geometry }
+
+pub data Timing {
+  // What any read, write or flush takes, and what each of its blocks adds.
+  per_request: Duration = 100us,
+  per_block: Duration = 4us,
+  discard: DiscardCost = DiscardCost {},
+} where per_request >= 0s and per_block >= 0s
+
+// Totals since the disk was made.
+pub data Meter {
+  // The billed regions, multiplied by the time that each was billed for.
+  region_seconds: F64 = 0.0,
+
+  // The time that the disk's user has spent blocked behind discards, or waiting for them.
+  blocked: Duration = 0s,
+  discards: Int = 0,
+  regions_discarded: Int = 0,
+  writes: Int = 0,
+}
+
+// A region only stores its bytes up to the last one that was written. The rest read as zeros.
+type Region { bytes: List<u8> = [], discards_in_flight: Size = 0 }
+
+type Discard { regions: List<Int>, ends: Duration }
+
+pub type SimDisk {
+  pub readonly shape: Geometry,
+  pub readonly timing: Timing,
+  pub readonly time: Duration = 0s,
+  pub readonly billed_count: Size = 0,
+  pub readonly meter: Meter = Meter {},
+  regions: List<Region>,
+  queue: Deque<Discard> = Deque(),
+}
+
+pub fn SimDisk.new(shape: Geometry, timing: Timing = Timing {}) -> SimDisk {
+  SimDisk { shape, timing, regions: List.filled(shape.region_count, Region {}) }
+}
+
+// The numbers of the billed regions, in order.
+pub fn SimDisk.billed_regions(self) -> List<Int> {
+  var billed = List<Int>()
+  for index, region in @regions {
+    if not region.bytes.is_empty() { billed.push(index) }
+  }
+
+  billed
+}
+
+// Lets time pass, while discards go on in the background.
+pub fn SimDisk.advance(edit self, span: Duration) {
+  require span >= 0s
+
+  until = @time + span
+  while @queue.first() is some(discard) and discard.ends <= until { @finish_discard() }
+  @bill_until(until)
+}
+
+fn SimDisk.bill_until(edit self, until: Duration) {
+  @meter.region_seconds += F64(@billed_count) * (until - @time).float_seconds()
+  @time = until
+}
+
+fn SimDisk.finish_discard(edit self) {
+  discard = @queue.pop_front() else return
+  @bill_until(discard.ends)
+  for index in discard.regions {
+    edit region = @regions[index]
+    region.discards_in_flight -= 1
+    if not region.bytes.is_empty() { @billed_count -= 1 }
+    region.bytes = []
+  }
+}
+
+fn SimDisk.block_behind_discard(edit self) {
+  discard = @queue.first() else return
+  @meter.blocked += discard.ends - @time
+  @finish_discard()
+}
+
+// Takes the time for one request. The discards that it overtakes start that much later.
+fn SimDisk.serve(edit self, blocks: Int) {
+  @block_behind_discard()
+  span = @timing.per_request + @timing.per_block * blocks
+  for at in 0..@queue.size { @queue[at].ends += span }
+
+  @bill_until(@time + span)
+}
+
+// The part of a transfer that's in one region. It's at `offset` there, and at `at` in the transfer.
+data Part { region: Int, offset: Int, at: Int, size: Int }
+
+fn parts_of(shape: Geometry, first: Int, size: Int) -> List<Part> {
+  if size % shape.block_size != 0 { panic("a transfer has to be of whole blocks") }
+  if first < 0 or size / shape.block_size > shape.block_count() - first {
+    panic("a transfer is outside the disk")
+  }
+
+  var parts = List<Part>(), at = 0
+  while at < size {
+    decreases size - at
+
+    address = first * shape.block_size + at
+    offset = address % shape.region_bytes()
+    part_size = min(size - at, shape.region_bytes() - offset)
+    parts.push(Part { region: address / shape.region_bytes(), offset, at, size: part_size })
+    at += part_size
+  }
+
+  parts
+}
+
+pub SimDisk is Device {
+  fn geometry(self) -> Geometry { @shape }
+  fn discard_cost(self) -> DiscardCost { @timing.discard }
+  fn now(self) -> Duration { @time }
+  fn is_billed(self, region: Int) -> Bool { not @regions[region].bytes.is_empty() }
+  fn discards_in_flight(self) -> Size { @queue.size }
+
+  fn read(edit self, first: Int, edit bytes: [u8]) fails DeviceError {
+    parts = parts_of(@shape, first, bytes.size)
+    @serve(bytes.size / @shape.block_size)
+    for part in parts {
+      stored = @regions[part.region].bytes
+      found = stored[min(part.offset, stored.size)..].first_items(part.size)
+      bytes[part.at..part.at + found.size].copy_from(found)
+      bytes[part.at + found.size..part.at + part.size].fill(0)
+    }
+  }
+
+  fn write(edit self, first: Int, bytes: [u8]) fails DeviceError {
+    parts = parts_of(@shape, first, bytes.size)
+    if parts.any(part => @regions[part.region].discards_in_flight > 0) {
+      panic("a block was written while its discard was in flight")
+    }
+
+    @serve(bytes.size / @shape.block_size)
+    @meter.writes += 1
+    for part in parts {
+      edit stored = @regions[part.region].bytes
+      if stored.is_empty() { @billed_count += 1 }
+      stored.grow_to(part.offset + part.size, 0)
+      stored[part.offset..part.offset + part.size].copy_from(bytes[part.at..part.at + part.size])
+    }
+  }
+
+  fn flush(edit self) fails DeviceError { @serve(0) }
+
+  fn discard(edit self, extents: [Extent]) fails DeviceError {
+    var regions = List<Int>()
+    for extent in extents {
+      if not (0 <= extent.first < extent.end <= @shape.block_count()) {
+        panic("a discard is empty, or outside the disk")
+      }
+
+      if extent.first % @shape.region_blocks != 0 or extent.end % @shape.region_blocks != 0 {
+        panic("a discard has to be of whole, aligned regions")
+      }
+
+      for index in extent.first / @shape.region_blocks..extent.end / @shape.region_blocks {
+        @regions[index].discards_in_flight += 1
+        regions.push(index)
+      }
+    }
+
+    @meter.discards += 1
+    @meter.regions_discarded += regions.size
+    starts = @queue.last()?.ends else @time
+    ends = starts + @timing.discard.time_for(regions.size)
+    @queue.push_back(Discard { regions, ends })
+  }
+
+  fn wait_for_discard(edit self) fails DeviceError { @block_behind_discard() }
+}

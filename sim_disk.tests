@@ -1,0 +1,41 @@
+// Four regions of two blocks. Only discards take time: 25ms for one region, and 30ms for two.
+fn small_disk() -> SimDisk {
+  shape = Geometry { block_size: 64, region_blocks: 2, region_count: 4 }
+  SimDisk.new(shape, Timing { per_request: 0s, per_block: 0s })
+}
+
+with Device = small_disk()
+
+fn read_block(block: Int) -> [u8; 64] {
+  var bytes = [u8(9); 64]
+  Device.read(block, edit bytes)
+  bytes
+}
+
+test "a write bills each region that it touches, and the rest reads as zeros" {
+  Device.write(1, [u8(7); 128])
+  expect Device.billed_regions() == [0, 1] and Device.billed_count == 2
+  expect read_block(1) == [u8(7); 64] and read_block(2) == [u8(7); 64]
+  expect [0, 3, 7].all(block => read_block(block) == [u8(0); 64])
+}
+
+test "a region is billed until its discard has finished, and is then forgotten" {
+  Device.write(0, [u8(7); 512])
+  Device.discard([Extent { first: 0, end: 2 }, Extent { first: 4, end: 6 }])
+  Device.advance(29ms)
+  expect Device.discards_in_flight() == 1 and Device.billed_count == 4
+  Device.advance(971ms)
+  expect Device.discards_in_flight() == 0 and Device.billed_regions() == [1, 3]
+  expect read_block(0) == [u8(0); 64] and read_block(2) == [u8(7); 64]
+  expect Device.meter.region_seconds.to_fixed(6) == "2.060000" and Device.meter.blocked == 0s
+}
+
+test "a write is blocked by the discard that's running, and overtakes the next" {
+  Device.discard([Extent { first: 0, end: 2 }])
+  Device.discard([Extent { first: 2, end: 4 }])
+  Device.advance(10ms)
+  Device.write(6, [u8(7); 64])
+  expect Device.meter.blocked == 15ms and Device.discards_in_flight() == 1
+  Device.wait_for_discard()
+  expect Device.meter.blocked == 40ms and Device.now() == 50ms
+}
