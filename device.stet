@@ -17,11 +17,21 @@ pub data Geometry {
 
 pub fn Geometry.block_count(self) -> Int { @region_blocks * @region_count }
 pub fn Geometry.region_bytes(self) -> Int { @region_blocks * @block_size }
+pub fn Geometry.region_of(self, block: Int) -> Int { block / @region_blocks }
+
+pub fn Geometry.extent_of(self, region: Int) -> Extent {
+  Extent { first: region * @region_blocks, end: (region + 1) * @region_blocks }
+}
 
 // The blocks from `first` up to `end`, which isn't included.
 pub data Extent { first: Int, end: Int }
 
 pub fn Extent.size(self) -> Int { @end - @first }
+
+// The blocks that are in both. Its size is 0 or less if there aren't any.
+pub fn Extent.overlap(self, other: Extent) -> Extent {
+  Extent { first: max(@first, other.first), end: min(@end, other.end) }
+}
 
 // How long one discard takes. It pays for `setup` once, however many extents it carries.
 pub data DiscardCost { setup: Duration = 20ms, per_region: Duration = 5ms }

@@ -1,0 +1,118 @@
+// The state of every region, and the choice of where new blocks go.
+
+import bitset { BitSet }
+import ../device { Extent, Geometry }
+import ./blocks { Blocks }
+import ./ranking { Ranking }
+
+// A region is billed when it's first used, and is only released by way of a discard.
+pub type State = released | billed | discarding
+
+pub type Region { pub readonly state: State, pub readonly blocks: Blocks }
+  // A region that's released, or is being discarded, has no live block.
+  claim @state == :billed or @blocks.is_empty()
+
+// New blocks go to the region with the highest rank. The fullest comes first, which leaves the
+// sparse ones to drain. An empty region that's still billed costs nothing more, so it comes before
+// a released one.
+fn Region.rank(self) -> u32 {
+  match @state {
+    :discarding => 0
+    :released => 1
+    :billed => if @blocks.is_full() { 0 } else { u32(2 + @blocks.live) }
+  }
+}
+
+pub type Space {
+  pub readonly shape: Geometry,
+  pub readonly regions: List<Region>,
+  ranking: Ranking,
+
+  // The regions that are billed but empty, which are the ones that may be discarded.
+  idle: BitSet = BitSet.new(),
+  pub readonly live_blocks: Int = 0,
+  pub readonly used_regions: Int = 0,
+}
+
+// Starts with no live blocks.
+pub fn Space.new(shape: Geometry, is_billed: fn(Int) -> Bool) -> Space {
+  regions = List.filled_by(shape.region_count, index => Region {
+    state: if is_billed(index) { :billed } else { :released },
+    blocks: Blocks.all_free(shape.extent_of(index)),
+  })
+
+  var space = Space { shape, regions, ranking: Ranking.new(shape.region_count) }
+  for index in 0..shape.region_count { space.note_change(index, 0) }
+  space
+}
+
+// The blocks that aren't live, including those that can't be used until a discard has finished.
+pub fn Space.free_blocks(self) -> Int { @shape.block_count() - @live_blocks }
+
+// In the order that they would be reused.
+pub fn Space.idle_regions(self) -> List<Size> { @idle.list() }
+
+// Makes a run of at most `wanted` blocks live. It returns none if every region is either full or
+// being discarded.
+pub fn Space.allocate(edit self, wanted: Int) -> Extent? {
+  require wanted > 0
+
+  index = try @ranking.best()
+  edit region = @regions[index]
+  if region.state == :discarding { panic("a region was chosen while it was being discarded") }
+
+  region.state = :billed
+  run = region.blocks.allocate(wanted)
+  @note_change(index, run.size())
+  run
+}
+
+// Makes these blocks live, to rebuild the space from what's on a disk. If it returns false, some of
+// them were live already or couldn't be, and the space should be dropped.
+pub fn Space.occupy(edit self, extent: Extent) -> Bool {
+  if not (0 <= extent.first < extent.end <= @shape.block_count()) { return false }
+  for index in @shape.region_of(extent.first)..=@shape.region_of(extent.end - 1) {
+    edit region = @regions[index]
+    run = extent.overlap(region.blocks.whole)
+    if region.state == :discarding { return false }
+    region.state = :billed
+    if not region.blocks.occupy(run) { return false }
+    @note_change(index, run.size())
+  }
+
+  true
+}
+
+pub fn Space.free(edit self, extent: Extent) {
+  for index in @shape.region_of(extent.first)..=@shape.region_of(extent.end - 1) {
+    edit region = @regions[index]
+    run = extent.overlap(region.blocks.whole)
+    region.blocks.free(run)
+    @note_change(index, -run.size())
+  }
+}
+
+// Keeps an idle region from being used, until `finish_discard`.
+pub fn Space.start_discard(edit self, index: Int) {
+  require @regions[index].state == :billed and @regions[index].blocks.is_empty()
+
+  @regions[index].state = :discarding
+  @note_change(index, 0)
+}
+
+pub fn Space.finish_discard(edit self, index: Int) {
+  require @regions[index].state == :discarding
+
+  @regions[index].state = :released
+  @note_change(index, 0)
+}
+
+// Updates the totals and the indexes, after a region has gained `added` live blocks.
+fn Space.note_change(edit self, index: Int, added: Int) {
+  region = @regions[index]
+  live = region.blocks.live
+  @live_blocks += added
+  @used_regions += Int(live > 0) - Int(live - added > 0)
+  @ranking.set(index, region.rank())
+  if region.state == :billed and live == 0 { @idle.add(index) } else { @idle.remove(index) }
+}

@@ -1,0 +1,82 @@
+const shape = Geometry { block_size: 64, region_blocks: 4, region_count: 5 }
+
+fn extent(first: Int, end: Int) -> Extent { Extent { first, end } }
+
+test "the fullest region is filled first, then an idle one, and then a released one" {
+  var space = Space.new(shape, index => index == 3)
+  expect space.occupy(extent(4, 5)) and space.occupy(extent(8, 11))
+  runs = List.filled_by(6, _ => space.allocate(9))
+  expect runs == [extent(11, 12), extent(5, 8), extent(12, 16), extent(0, 4), extent(16, 20), none]
+}
+
+test "a region isn't used between the start and the end of its discard" {
+  var space = Space.new(shape, _ => true)
+  for index in 0..5 { space.start_discard(index) }
+  expect space.allocate(1) is none and not space.occupy(extent(0, 1))
+  space.finish_discard(2)
+  expect space.allocate(1) == extent(8, 9)
+}
+
+test "an extent may cross regions, but not overlap another or leave the disk" {
+  var space = Space.new(shape, _ => false)
+  expect space.occupy(extent(3, 13)) and space.used_regions == 4
+  space.free(extent(3, 9))
+  expect space.idle_regions() == [0, 1] and space.live_blocks == 4
+  expect not space.occupy(each(extent(5, 10), extent(19, 21), extent(-1, 1), extent(2, 2)))
+}
+
+type Wanted = Int where 1 <= it <= 6
+type Step = allocate(Wanted) | free(u8) | start_discard(u8) | finish_discard(u8)
+
+// The plain version has a flag for each block, and searches every region for each choice.
+type Plain { is_live: [Bool; 20] = [false; 20], states: [State; 5] = [State.released; 5] }
+
+fn Plain.live_in(self, index: Int) -> Int { @is_live[4 * index..4 * index + 4].count(flag => flag) }
+
+fn Plain.idle(self) -> List<Int> {
+  [0, 1, 2, 3, 4].filter(index => @states[index] == :billed and @live_in(index) == 0)
+}
+
+fn Plain.choice(self) -> Int? {
+  for live in [3, 2, 1] {
+    for index in 0..5 {
+      if @live_in(index) == live { return index }
+    }
+  }
+
+  @idle().first() else @states.find(:released)
+}
+
+test "it agrees with the plain version" (steps: List<Step>) {
+  var space = Space.new(shape, _ => false), plain = Plain {}, held = List<Extent>()
+  for step in steps {
+    match step {
+      :allocate(wanted) => {
+        found = space.allocate(wanted)
+        expect found.map(run => run.first / 4) == plain.choice()
+        run = found else continue
+        expect 1 <= run.size() <= wanted and not plain.is_live[run.first..run.end].has(true)
+        plain.is_live[run.first..run.end].fill(true)
+        plain.states[run.first / 4] = :billed
+        held.push(run)
+      }
+      :free(pick) => if not held.is_empty() {
+        run = held.remove(Int(pick) % held.size)
+        space.free(run)
+        plain.is_live[run.first..run.end].fill(false)
+      }
+      :start_discard(pick) => if plain.idle().get(pick % 2) is some(index) {
+        space.start_discard(index)
+        plain.states[index] = :discarding
+      }
+      :finish_discard(pick) => if plain.states[pick % 5] == :discarding {
+        space.finish_discard(pick % 5)
+        plain.states[pick % 5] = :released
+      }
+    }
+
+    expect space.idle_regions() == plain.idle()
+    expect space.free_blocks() == plain.is_live.count(flag => not flag)
+    expect space.used_regions == [0, 1, 2, 3, 4].count(index => plain.live_in(index) > 0)
+  }
+}
