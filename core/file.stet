@@ -1,0 +1,89 @@
+// Where one file's bytes are, and how they're written and read.
+
+import ../device { Device, DeviceError, Extent }
+import ./volume { Volume }
+
+// `start` is the number of the file's blocks that come before this extent.
+pub data Piece { start: Int, extent: Extent }
+
+pub type File { pub readonly size: Int = 0, pub readonly pieces: List<Piece> = [] }
+
+pub fn File.new() -> File { File {} }
+
+// How many more blocks the file needs in order to grow by this many bytes.
+pub fn File.blocks_to_add(self, bytes: Int, block_size: Int) -> Int {
+  (@size + bytes).ceil_div(block_size) - @size.ceil_div(block_size)
+}
+
+// The volume has to have the free blocks for this.
+pub fn File.append(edit self, edit volume: Volume, bytes: [u8]) {
+  block_size = volume.space.shape.block_size
+  var rest = bytes[@fill_last_block(bytes, block_size)..]
+  for extent in volume.allocate(rest.size.ceil_div(block_size)) {
+    part = rest.first_items(extent.size() * block_size)
+    write_padded(extent.first, part, block_size)
+    @add_extent(extent)
+    rest = rest[part.size..]
+  }
+
+  @size += bytes.size
+}
+
+// Adds as many of the bytes as fit in the last block, and returns their number.
+fn File.fill_last_block(self, bytes: [u8], block_size: Int) -> Size {
+  used = @size % block_size
+  if used == 0 or bytes.is_empty() { return 0 }
+
+  last = @pieces[@pieces.size - 1].extent.end - 1
+  added = bytes.first_items(block_size - used)
+  var block = List.filled(block_size, u8(0))
+  Device.read(last, edit block)
+  block[used..used + added.size].copy_from(added)
+  Device.write(last, block)
+  added.size
+}
+
+fn File.add_extent(edit self, extent: Extent) {
+  edit last = @pieces.last() else {
+    @pieces.push(Piece { start: 0, extent })
+    return
+  }
+
+  if last.extent.end == extent.first {
+    last.extent.end = extent.end
+  } else {
+    @pieces.push(Piece { start: last.start + last.extent.size(), extent })
+  }
+}
+
+// Returns the bytes from `from` up to `to`.
+pub fn File.read(self, from: Int, to: Int, block_size: Int) -> List<u8> {
+  require 0 <= from <= to <= @size
+
+  if from == to { return [] }
+  first = from / block_size
+  end = to.ceil_div(block_size)
+  var bytes = List.filled((end - first) * block_size, u8(0))
+  for piece in @pieces[@pieces.partition_point(other => other.start <= first) - 1..] {
+    if piece.start >= end { break }
+    low = max(first, piece.start)
+    high = min(end, piece.start + piece.extent.size())
+    edit part = bytes[(low - first) * block_size..(high - first) * block_size]
+    Device.read(piece.extent.first + low - piece.start, edit part)
+  }
+
+  bytes.truncate(to - first * block_size)
+  bytes.remove_range(0, from - first * block_size)
+  bytes
+}
+
+// Writes bytes from the start of a block, and fills the rest of their last block with zeros.
+pub fn write_padded(first: Int, bytes: [u8], block_size: Int) {
+  whole = bytes.size / block_size * block_size
+  if whole > 0 { Device.write(first, bytes[..whole]) }
+  if whole < bytes.size {
+    var last = copy bytes[whole..]
+    last.grow_to(block_size, 0)
+    Device.write(first + whole / block_size, last)
+  }
+}

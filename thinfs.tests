@@ -1,0 +1,47 @@
+import ./core/helpers { sample, small_disk }
+
+with Device = small_disk(16)
+
+test "files that grow side by side read back, from any offset" {
+  var fs = FileSystem.format()
+  fs.create("b")
+  fs.create("a")
+  (a, b) = (sample(700, 1), sample(700, 2))
+  step = each(1, 63, 64, 100, 700)
+  for at in 0..700 by step {
+    fs.append("a", a[at..].first_items(step))
+    fs.append("b", b[at..].first_items(step))
+  }
+
+  expect fs.names() == ["a", "b"] and fs.size_of("a") == 700
+  expect fs.read("a") == a and fs.read("b") == b
+  for offset in [0, 1, 63, 64, 300, 699, 700, 701, 1 << 56] {
+    for count in [0, 1, 64, 200, 1 << 56] {
+      expect fs.read("a", offset, count) == a[min(offset, 700)..].first_items(count)
+    }
+  }
+}
+
+test "a name has to be new to create, and known for anything else" {
+  var fs = FileSystem.format()
+  fs.create("a")
+  expect fs.create("a") fails Problem.exists("a")
+  expect fs.read("a") == []
+  fs.remove("a")
+  expect fs.size_of("a") is none
+  expect fs.remove("a") fails Problem.missing("a")
+  expect fs.read("a") fails Problem.missing("a")
+  expect fs.append("a", [1]) fails Problem.missing("a")
+}
+
+test "an append that doesn't fit changes nothing, and fits after a removal" {
+  var fs = FileSystem.format()
+  fs.create("a")
+  fs.create("b")
+  fs.append("a", sample(2000))
+  expect fs.append("b", sample(2500)) fails Problem.full
+  expect fs.size_of("b") == 0
+  fs.remove("a")
+  fs.append("b", sample(2500))
+  expect fs.read("b") == sample(2500)
+}
