@@ -20,12 +20,33 @@ Problem is Shown {
   }
 }
 
+pub type BatchSize = Int where it >= 1
+
+pub data Options {
+  // The most regions in one discard. A larger batch pays for fewer setups, but blocks a match for
+  // longer if the match starts early.
+  batch_regions: BatchSize = 16,
+}
+
+// Every region is counted once, and all but the released ones are billed.
+pub data Usage {
+  // These hold live data or bookkeeping.
+  used_regions: Int,
+
+  // These are empty, and haven't been discarded yet.
+  idle_regions: Int,
+  discarding_regions: Int,
+  released_regions: Int,
+  live_blocks: Int,
+}
+
 // A copy would hand out the same blocks a second time, so there can't be one.
-pub unique type FileSystem { volume: Volume, files: Map<Text, File> = Map() }
+pub unique type FileSystem { options: Options, volume: Volume, files: Map<Text, File> = Map() }
 
 // Starts an empty file system. Whatever the device held is lost.
-pub fn FileSystem.format() -> FileSystem fails DeviceError uses device.Device {
-  FileSystem { volume: Volume.open() }
+pub fn FileSystem.format(options: Options = Options {}) -> FileSystem fails DeviceError
+    uses Device {
+  FileSystem { options, volume: Volume.open() }
 }
 
 // In sorted order.
@@ -42,7 +63,7 @@ pub fn FileSystem.create(edit self, name: Str) fails Problem {
 
 // Adds all of the bytes to the end of a file, or else none of them.
 pub fn FileSystem.append(edit self, name: Str, bytes: [u8]) fails Problem | DeviceError
-    uses device.Device {
+    uses Device {
   edit file = @files.get(name) else fail Problem.missing(name)
   if file.blocks_to_add(bytes.size, @volume.space.shape.block_size) > @volume.space.free_blocks() {
     fail Problem.full
@@ -53,7 +74,7 @@ pub fn FileSystem.append(edit self, name: Str, bytes: [u8]) fails Problem | Devi
 
 // Returns `count` bytes from `offset` on, or fewer if the file ends first.
 pub fn FileSystem.read(self, name: Str, offset: Size = 0, count: Size? = none) -> List<u8>
-    fails Problem | DeviceError uses device.Device {
+    fails Problem | DeviceError uses Device {
   file = @files.get(name) else fail Problem.missing(name)
   from = min(offset, file.size)
   to = min(from + (count else file.size), file.size)
@@ -64,4 +85,30 @@ pub fn FileSystem.read(self, name: Str, offset: Size = 0, count: Size? = none) -
 pub fn FileSystem.remove(edit self, name: Str) fails Problem {
   file = @files.swap_remove(name) else fail :missing(name)
   for piece in file.pieces { @volume.space.free(piece.extent) }
+}
+
+// Discards every empty region, and waits until that's done. The device then bills for exactly the
+// regions that hold live data or bookkeeping.
+pub fn FileSystem.trim(edit self) fails DeviceError uses Device {
+  for batch in @volume.space.idle_regions().chunks(@options.batch_regions) {
+    @volume.discard(batch)
+  }
+
+  @volume.wait_for_discards()
+}
+
+pub fn FileSystem.usage(self) -> Usage uses Device {
+  space = @volume.space
+  idle_regions = space.idle_regions().size
+  discarding_regions = @volume.unfinished().sum()
+  Usage {
+    used_regions: space.used_regions,
+    idle_regions,
+    discarding_regions,
+    released_regions: space.shape.region_count
+      - space.used_regions
+      - idle_regions
+      - discarding_regions,
+    live_blocks: space.live_blocks,
+  }
 }

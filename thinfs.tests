@@ -45,3 +45,34 @@ test "an append that doesn't fit changes nothing, and fits after a removal" {
   fs.append("b", sample(2500))
   expect fs.read("b") == sample(2500)
 }
+
+// Makes a file of this many regions' worth of bytes.
+fn save(edit fs: FileSystem, name: Str, regions: Int) {
+  fs.create(name)
+  fs.append(name, sample(256 * regions, regions))
+}
+
+test "a trim releases the empty regions in batches, and leaves the others" {
+  var fs = FileSystem.format(Options { batch_regions: 2 })
+  save(edit fs, "gone", 5)
+  save(edit fs, "kept", 2)
+  fs.remove("gone")
+  expect Device.billed_count == 7 and fs.usage().idle_regions == 5
+  fs.trim()
+  expect Device.billed_regions() == [5, 6] and Device.meter.discards == 3
+  expect fs.read("kept") == sample(512, 2)
+  expect fs.usage() == Usage {
+    used_regions: 2,
+    idle_regions: 0,
+    discarding_regions: 0,
+    released_regions: 14,
+    live_blocks: 8,
+  }
+}
+
+test "a trim also releases what the disk held before it was formatted" {
+  Device.write(0, sample(4096))
+  var fs = FileSystem.format()
+  fs.trim()
+  expect Device.billed_regions() == []
+}

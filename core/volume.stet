@@ -49,6 +49,12 @@ pub fn Volume.discard(edit self, regions: [Size]) {
   Device.discard(extents)
 }
 
+// How many regions there are in each discard that the device is still working on.
+pub fn Volume.unfinished(self) -> List<Size> {
+  finished = @in_flight.size - Device.discards_in_flight()
+  List.filled_by(@in_flight.size - finished, at => @in_flight[finished + at].size)
+}
+
 // Lets the regions of the discards that have finished be used again.
 pub fn Volume.collect_finished(edit self) {
   if @in_flight.is_empty() { return }
