@@ -5,6 +5,7 @@
 pub module
 
 import ./core/file { File }
+import ./core/schedule
 import ./core/volume { Volume }
 import ./device { Device, DeviceError }
 
@@ -85,6 +86,21 @@ pub fn FileSystem.read(self, name: Str, offset: Size = 0, count: Size? = none) -
 pub fn FileSystem.remove(edit self, name: Str) fails Problem {
   file = @files.swap_remove(name) else fail :missing(name)
   for piece in file.pieces { @volume.space.free(piece.extent) }
+}
+
+// Call this when no match is running, and the next starts in `gap`. It sends as many discards as
+// the device expects to finish by then, and doesn't wait for them. The rest are left for a later
+// call. It's fine to call it again in the same break.
+pub fn FileSystem.between_matches(edit self, gap: Duration) fails DeviceError uses Device {
+  cost = Device.discard_cost()
+  var time = gap
+  for regions in @volume.unfinished() { time -= cost.time_for(regions) }
+
+  // The regions that would be reused last go first.
+  var idle = @volume.space.idle_regions()
+  for size in schedule.batches_within(time, idle.size, @options.batch_regions, cost) {
+    @volume.discard(idle.split_off(idle.size - size))
+  }
 }
 
 // Discards every empty region, and waits until that's done. The device then bills for exactly the

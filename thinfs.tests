@@ -76,3 +76,37 @@ test "a trim also releases what the disk held before it was formatted" {
   fs.trim()
   expect Device.billed_regions() == []
 }
+
+// Regions 0 to 9 are idle.
+fn after_a_purge() -> FileSystem {
+  var fs = FileSystem.format(Options { batch_regions: 4 })
+  save(edit fs, "old", 10)
+  fs.remove("old")
+  fs
+}
+
+test "a break sends only what ends in time, so the next match isn't blocked" {
+  var fs = after_a_purge()
+  fs.between_matches(70ms)
+  fs.between_matches(70ms)
+  expect fs.usage().discarding_regions == 6 and Device.meter.discards == 2
+  Device.advance(70ms)
+  expect fs.usage().discarding_regions == 0 and fs.usage().released_regions == 12
+  save(edit fs, "next", 1)
+  expect Device.billed_regions() == [0, 1, 2, 3] and Device.meter.blocked == 0s
+}
+
+test "a break that's too short sends nothing" {
+  var fs = after_a_purge()
+  fs.between_matches(each(-1s, 0s, 24ms))
+  expect Device.meter.discards == 0
+}
+
+test "a match that starts early writes around the discards, and loses nothing to them" {
+  var fs = after_a_purge()
+  fs.between_matches(1s)
+  save(edit fs, "early", each(2, 8, 14))
+  size = fs.size_of("early") else 0
+  fs.trim()
+  expect fs.read("early") == sample(size, size / 256) and Device.billed_count == size / 256
+}
