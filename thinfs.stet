@@ -5,6 +5,7 @@
 pub module
 
 import ./core/file { File }
+import ./core/forecast { Forecast, Period }
 import ./core/schedule
 import ./core/volume { Volume }
 import ./device { Device, DeviceError }
@@ -27,6 +28,10 @@ pub data Options {
   // The most regions in one discard. A larger batch pays for fewer setups, but blocks a match for
   // longer if the match starts early.
   batch_regions: BatchSize = 16,
+
+  // A break keeps back as many empty regions as the server grew by, at most, within this time,
+  // since they're likely to be written again soon. With 0s it keeps none.
+  horizon: Duration = 30m,
 }
 
 // Every region is counted once, and all but the released ones are billed.
@@ -42,7 +47,12 @@ pub data Usage {
 }
 
 // A copy would hand out the same blocks a second time, so there can't be one.
-pub unique type FileSystem { options: Options, volume: Volume, files: Map<Text, File> = Map() }
+pub unique type FileSystem {
+  options: Options,
+  volume: Volume,
+  files: Map<Text, File> = Map(),
+  forecast: Forecast = Forecast.new(),
+}
 
 // Starts an empty file system. Whatever the device held is lost.
 pub fn FileSystem.format(options: Options = Options {}) -> FileSystem fails DeviceError
@@ -88,9 +98,9 @@ pub fn FileSystem.remove(edit self, name: Str) fails Problem {
   for piece in file.pieces { @volume.space.free(piece.extent) }
 }
 
-// Call this when no match is running, and the next starts in `gap`. It sends as many discards as
-// the device expects to finish by then, and doesn't wait for them. The rest are left for a later
-// call. It's fine to call it again in the same break.
+// Call this when no match is running, and the next starts in `gap`. Of the discards that aren't
+// likely to be wasted, it sends as many as the device expects to finish by then, and doesn't wait
+// for them. Keep calling it now and then while the server is quiet, to release the rest.
 pub fn FileSystem.between_matches(edit self, gap: Duration) fails DeviceError uses Device {
   cost = Device.discard_cost()
   var time = gap
@@ -98,9 +108,19 @@ pub fn FileSystem.between_matches(edit self, gap: Duration) fails DeviceError us
 
   // The regions that would be reused last go first.
   var idle = @volume.space.idle_regions()
-  for size in schedule.batches_within(time, idle.size, @options.batch_regions, cost) {
+  spare = idle.size - @update_forecast()
+  for size in schedule.batches_within(time, spare, @options.batch_regions, cost) {
     @volume.discard(idle.split_off(idle.size - size))
   }
+}
+
+// Ends the period since the last break, and returns how many idle regions to keep.
+fn FileSystem.update_forecast(edit self) -> Int {
+  edit space = @volume.space
+  period = Period { ended: Device.now(), start: space.used_at_start, peak: space.used_at_peak }
+  @forecast.record(period, @options.horizon)
+  space.start_period()
+  @forecast.regions_needed()
 }
 
 // Discards every empty region, and waits until that's done. The device then bills for exactly the

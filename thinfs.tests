@@ -77,9 +77,9 @@ test "a trim also releases what the disk held before it was formatted" {
   expect Device.billed_regions() == []
 }
 
-// Regions 0 to 9 are idle.
+// Regions 0 to 9 are idle, and none is kept back.
 fn after_a_purge() -> FileSystem {
-  var fs = FileSystem.format(Options { batch_regions: 4 })
+  var fs = FileSystem.format(Options { batch_regions: 4, horizon: 0s })
   save(edit fs, "old", 10)
   fs.remove("old")
   fs
@@ -109,4 +109,31 @@ test "a match that starts early writes around the discards, and loses nothing to
   size = fs.size_of("early") else 0
   fs.trim()
   expect fs.read("early") == sample(size, size / 256) and Device.billed_count == size / 256
+}
+
+test "regions that each match reuses aren't discarded until the server goes quiet" {
+  var fs = FileSystem.format()
+  for _ in 0..20 {
+    save(edit fs, "replay", 3)
+    Device.advance(10m)
+    fs.remove("replay")
+    fs.between_matches(5s)
+  }
+
+  expect Device.meter.discards == 0 and Device.billed_count == 3
+  Device.advance(30m)
+  fs.between_matches(5s)
+  Device.advance(5s)
+  expect Device.meter.discards == 1 and Device.billed_count == 0
+}
+
+test "after a large purge, only what the matches will need is kept back" {
+  var fs = FileSystem.format()
+  save(edit fs, "archive", 12)
+  fs.between_matches(5s)
+  Device.advance(1h)
+  save(edit fs, "replay", 2)
+  fs.remove("archive")
+  fs.between_matches(5s)
+  expect fs.usage().idle_regions == 2 and fs.usage().discarding_regions == 10
 }

@@ -32,6 +32,10 @@ pub type Space {
   idle: BitSet = BitSet.new(),
   pub readonly live_blocks: Int = 0,
   pub readonly used_regions: Int = 0,
+
+  // What `used_regions` was at the last `start_period`, and the most that it has been since.
+  pub readonly used_at_start: Int = 0,
+  pub readonly used_at_peak: Int = 0,
 }
 
 // Starts with no live blocks.
@@ -51,6 +55,11 @@ pub fn Space.free_blocks(self) -> Int { @shape.block_count() - @live_blocks }
 
 // In the order that they would be reused.
 pub fn Space.idle_regions(self) -> List<Size> { @idle.list() }
+
+pub fn Space.start_period(edit self) {
+  @used_at_start = @used_regions
+  @used_at_peak = @used_regions
+}
 
 // Makes a run of at most `wanted` blocks live. It returns none if every region is either full or
 // being discarded.
@@ -113,6 +122,7 @@ fn Space.note_change(edit self, index: Int, added: Int) {
   live = region.blocks.live
   @live_blocks += added
   @used_regions += Int(live > 0) - Int(live - added > 0)
+  @used_at_peak = max(@used_at_peak, @used_regions)
   @ranking.set(index, region.rank())
   if region.state == :billed and live == 0 { @idle.add(index) } else { @idle.remove(index) }
 }
