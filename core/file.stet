@@ -10,6 +10,18 @@ pub type File { pub readonly size: Int = 0, pub readonly pieces: List<Piece> = [
 
 pub fn File.new() -> File { File {} }
 
+// Returns none unless the extents have exactly the blocks that a file of this size needs.
+pub fn File.from_saved(size: Int, extents: [Extent], block_size: Int) -> File? {
+  var file = File { size }, blocks_left = size.ceil_div(block_size)
+  for extent in extents {
+    if not (0 < extent.size() <= blocks_left) { return none }
+    blocks_left -= extent.size()
+    file.add_extent(extent)
+  }
+
+  if blocks_left == 0 { file } else { none }
+}
+
 // How many more blocks the file needs in order to grow by this many bytes.
 pub fn File.blocks_to_add(self, bytes: Int, block_size: Int) -> Int {
   (@size + bytes).ceil_div(block_size) - @size.ceil_div(block_size)
