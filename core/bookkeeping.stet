@@ -1,0 +1,140 @@
+// Keeps the catalog on the disk, so that a power cut leaves either the last one or the next.
+//
+// Blocks 0 and 1 each hold a copy of the header, which points to the catalog. Each save writes a
+// whole new catalog to ordinary blocks, so it's billed for no more than it needs. Each of those
+// blocks starts with the number of the next.
+
+import crc { crc32 }
+import ../device { Device, DeviceError, Extent }
+import ./file { write_padded }
+import ./volume { Volume }
+
+pub const header_blocks = Extent { first: 0, end: 2 }
+const magic = "thinfs/1"
+const link_size = 8
+
+pub type MountError = not_formatted | damaged
+
+MountError is Shown {
+  fn text(self) -> Text {
+    match self {
+      :not_formatted => "the disk has no file system"
+      :damaged => "the file system's bookkeeping is damaged, or is for another kind of disk"
+    }
+  }
+}
+
+data Header { block_size: Int, first_block: Int = 0, catalog_size: Int = 0, catalog_crc: u32 = 0 }
+
+// The blocks that hold the catalog that was last saved.
+pub type Bookkeeping { pub readonly extents: List<Extent> = [] }
+
+pub fn blocks_for(catalog_size: Int, block_size: Int) -> Int {
+  catalog_size.ceil_div(block_size - link_size)
+}
+
+// Saves an empty catalog on a volume that has just been opened, and has room for the headers.
+pub fn Bookkeeping.format(edit volume: Volume) -> Bookkeeping {
+  if not volume.space.occupy(header_blocks) { panic("the headers' blocks aren't free") }
+  write_headers(Header { block_size: volume.space.shape.block_size })
+  Bookkeeping {}
+}
+
+// Replaces the saved catalog. Every earlier write is made durable too. The volume has to have the
+// free blocks for the new one, since the old one is only freed afterward.
+pub fn Bookkeeping.save(edit self, edit volume: Volume, catalog: [u8]) {
+  block_size = volume.space.shape.block_size
+  extents = volume.allocate(blocks_for(catalog.size, block_size))
+  var rest = catalog
+  for at, extent in extents {
+    var bytes = List<u8>()
+    for block in extent.first..extent.end {
+      next = if block + 1 < extent.end { block + 1 } else { extents.get(at + 1)?.first else 0 }
+      part = rest.first_items(block_size - link_size)
+      bytes.put_le64(u64(next))
+      bytes.extend(part)
+      rest = rest[part.size..]
+    }
+
+    write_padded(extent.first, bytes, block_size)
+  }
+
+  write_headers(Header {
+    block_size,
+    first_block: extents.first()?.first else 0,
+    catalog_size: catalog.size,
+    catalog_crc: crc32(0, catalog),
+  })
+
+  for extent in replace(edit @extents, extents) { volume.space.free(extent) }
+}
+
+// Reads the catalog from a volume that has just been opened, and makes its blocks live.
+pub fn Bookkeeping.load(edit volume: Volume) -> (Bookkeeping, List<u8>) {
+  block_size = volume.space.shape.block_size
+  if not volume.space.occupy(header_blocks) { fail MountError.not_formatted }
+
+  // An earlier user may have left a header that isn't durable. Nothing may be freed on its word
+  // while a power cut could still bring back the one before.
+  Device.flush()
+  copies = [read_block(0, block_size), read_block(1, block_size)]
+  if not copies.any(bytes => bytes.starts_with(magic)) { fail MountError.not_formatted }
+  good = copies.find_where(bytes => decode_header(bytes) is not none) else fail MountError.damaged
+  header = decode_header(copies[good]) else panic("this copy was just decoded")
+  if header.block_size != block_size { fail MountError.damaged }
+
+  var extents = List<Extent>(), catalog = List<u8>(), next = header.first_block
+  while catalog.size < header.catalog_size {
+    // This also ends a chain that loops, since no block can be made live twice.
+    if next >= volume.space.shape.block_count() { fail MountError.damaged }
+    extent = Extent { first: next, end: next + 1 }
+    if not volume.space.occupy(extent) { fail MountError.damaged }
+    extents.push(extent)
+    block = read_block(next, block_size)
+    catalog.extend(block[link_size..].first_items(header.catalog_size - catalog.size))
+    next = Int.of(block.load_le64(0)) else fail MountError.damaged
+  }
+
+  if crc32(0, catalog) != header.catalog_crc { fail MountError.damaged }
+
+  // The next save relies on both copies being current.
+  if copies[0] != copies[1] {
+    Device.write(1 - good, copies[good])
+    Device.flush()
+  }
+
+  (Bookkeeping { extents }, catalog)
+}
+
+fn read_block(block: Int, block_size: Int) -> List<u8> {
+  var bytes = List.filled(block_size, u8(0))
+  Device.read(block, edit bytes)
+  bytes
+}
+
+// The copies are written one at a time, so a power cut can only tear one. Both are written before
+// anything is freed, so either of them leads to blocks that are intact.
+fn write_headers(header: Header) {
+  var bytes = copy magic.bytes
+  for number in [header.block_size, header.first_block, header.catalog_size] {
+    bytes.put_le64(u64(number))
+  }
+
+  bytes.put_le32(header.catalog_crc)
+  bytes.put_le32(crc32(0, bytes))
+  Device.flush()
+  for block in header_blocks.first..header_blocks.end {
+    write_padded(block, bytes, header.block_size)
+    Device.flush()
+  }
+}
+
+fn decode_header(bytes: [u8]) -> Header? {
+  if not bytes.starts_with(magic) or bytes.load_le32(36) != crc32(0, bytes[..36]) { return none }
+  Header {
+    block_size: try Int.of(bytes.load_le64(8)),
+    first_block: try Int.of(bytes.load_le64(16)),
+    catalog_size: try Int.of(bytes.load_le64(24)),
+    catalog_crc: bytes.load_le32(32),
+  }
+}

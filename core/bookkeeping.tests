@@ -1,0 +1,57 @@
+import ./helpers { sample, small_disk }
+
+with Device = small_disk(8)
+
+// Saves two catalogs. The second is in blocks 5 to 8, and the first's blocks are free again.
+fn save_twice() {
+  var volume = Volume.open()
+  var books = Bookkeeping.format(edit volume)
+  books.save(edit volume, sample(150, 1))
+  books.save(edit volume, sample(200, 2))
+  expect books.extents == [Extent { first: 5, end: 9 }] and volume.space.live_blocks == 6
+}
+
+fn load_catalog() -> List<u8> {
+  var volume = Volume.open()
+  Bookkeeping.load(edit volume).1
+}
+
+fn flip(block: Int, at: Int) {
+  var bytes = read_block(block, 64)
+  bytes[at] ^= 1
+  Device.write(block, bytes)
+}
+
+test "a catalog of any size reads back, even from scattered blocks" {
+  var volume = Volume.open()
+  var books = Bookkeeping.format(edit volume)
+  expect volume.space.occupy(Extent { first: 3, end: 4 })
+  catalog = sample(each(0, 1, 56, 57, 1000))
+  books.save(edit volume, catalog)
+  expect load_catalog() == catalog
+}
+
+test "a blank disk isn't taken for a damaged one" {
+  expect load_catalog() fails MountError.not_formatted
+}
+
+test "either copy of the header is enough, and the other is repaired" {
+  save_twice()
+  lost = each(0, 1)
+  flip(lost, each(0, 16, 39))
+  expect load_catalog() == sample(200, 2)
+  flip(1 - lost, 16)
+  expect load_catalog() == sample(200, 2)
+}
+
+test "damage to both headers is reported" {
+  save_twice()
+  for block in [0, 1] { flip(block, 16) }
+  expect load_catalog() fails MountError.damaged
+}
+
+test "damage to a link or to the catalog is reported" {
+  save_twice()
+  flip(each(5, 6, 7), each(0, 7, 8, 63))
+  expect load_catalog() fails MountError.damaged
+}
