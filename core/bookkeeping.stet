@@ -40,10 +40,11 @@ pub fn Bookkeeping.format(edit volume: Volume) -> Bookkeeping {
   Bookkeeping {}
 }
 
-// Replaces the saved catalog. Every earlier write is made durable too. The volume has to have the
-// free blocks for the new one, since the old one is only freed afterward.
+// Replaces the saved catalog. It makes every earlier write durable, and then frees the retired
+// blocks. The volume has to have room for the new catalog, since the old one is among those.
 pub fn Bookkeeping.save(edit self, edit volume: Volume, catalog: [u8]) {
   block_size = volume.space.shape.block_size
+  for extent in @extents { volume.space.retire(extent) }
   extents = volume.allocate(blocks_for(catalog.size, block_size))
   var rest = catalog
   for at, extent in extents {
@@ -66,7 +67,8 @@ pub fn Bookkeeping.save(edit self, edit volume: Volume, catalog: [u8]) {
     catalog_crc: crc32(0, catalog),
   })
 
-  for extent in replace(edit @extents, extents) { volume.space.free(extent) }
+  @extents = extents
+  volume.space.free_retired()
 }
 
 // Reads the catalog from a volume that has just been opened, and makes its blocks live.

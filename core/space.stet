@@ -8,18 +8,26 @@ import ./ranking { Ranking }
 // A region is billed when it's first used, and is only released by way of a discard.
 pub type State = released | billed | discarding
 
-pub type Region { pub readonly state: State, pub readonly blocks: Blocks }
+pub type Region {
+  pub readonly state: State,
+  pub readonly blocks: Blocks,
+
+  // How many of its live blocks are retired.
+  retired: Int = 0,
+}
   // A region that's released, or is being discarded, has no live block.
   claim @state == :billed or @blocks.is_empty()
 
-// New blocks go to the region with the highest rank. The fullest comes first, which leaves the
-// sparse ones to drain. An empty region that's still billed costs nothing more, so it comes before
-// a released one.
+// New blocks go to the region with the highest rank. The one with the most blocks that are staying
+// comes first, which leaves the sparse ones to drain. An empty region that's still billed costs
+// nothing more, so it comes before a released one.
 fn Region.rank(self) -> u32 {
   match @state {
     :discarding => 0
     :released => 1
-    :billed => if @blocks.is_full() { 0 } else { u32(2 + @blocks.live) }
+    :billed if @blocks.is_full() => 0
+    :billed if @blocks.is_empty() => 2
+    :billed => u32(3 + @blocks.live - @retired)
   }
 }
 
@@ -30,6 +38,7 @@ pub type Space {
 
   // The regions that are billed but empty, which are the ones that may be discarded.
   idle: BitSet = BitSet.new(),
+  retired: List<Extent> = [],
   pub readonly live_blocks: Int = 0,
   pub readonly used_regions: Int = 0,
 
@@ -98,6 +107,27 @@ pub fn Space.free(edit self, extent: Extent) {
     run = extent.overlap(region.blocks.whole)
     region.blocks.free(run)
     @note_change(index, -run.size())
+  }
+}
+
+// Marks live blocks as no longer wanted. They stay live until `free_retired`.
+pub fn Space.retire(edit self, extent: Extent) {
+  @count_retired(extent, 1)
+  @retired.push(extent)
+}
+
+pub fn Space.free_retired(edit self) {
+  for extent in replace(edit @retired, []) {
+    @count_retired(extent, -1)
+    @free(extent)
+  }
+}
+
+fn Space.count_retired(edit self, extent: Extent, sign: Int) {
+  for index in @shape.region_of(extent.first)..=@shape.region_of(extent.end - 1) {
+    edit region = @regions[index]
+    region.retired += sign * extent.overlap(region.blocks.whole).size()
+    @note_change(index, 0)
   }
 }
 

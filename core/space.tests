@@ -25,6 +25,15 @@ test "an extent may cross regions, but not overlap another or leave the disk" {
   expect not space.occupy(each(extent(5, 10), extent(19, 21), extent(-1, 1), extent(2, 2)))
 }
 
+test "retired blocks stay live, but don't draw new ones to their region" {
+  var space = Space.new(shape, _ => false)
+  expect space.occupy(extent(1, 5))
+  space.retire(extent(1, 4))
+  expect space.allocate(1) == extent(5, 6) and space.live_blocks == 5
+  space.free_retired()
+  expect space.idle_regions() == [0] and space.live_blocks == 2
+}
+
 type Wanted = Int where 1 <= it <= 6
 type Step = allocate(Wanted) | free(u8) | start_discard(u8) | finish_discard(u8)
 
