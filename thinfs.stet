@@ -4,12 +4,15 @@
 
 pub module
 
+import ./core/bookkeeping { Bookkeeping }
+import ./core/catalog
 import ./core/file { File }
 import ./core/forecast { Forecast, Period }
 import ./core/schedule
 import ./core/volume { Volume }
 import ./device { Device, DeviceError }
 
+pub type MountError = bookkeeping.MountError
 pub type Problem = exists(Text) | missing(Text) | full
 
 Problem is Shown {
@@ -50,14 +53,43 @@ pub data Usage {
 pub unique type FileSystem {
   options: Options,
   volume: Volume,
+  books: Bookkeeping,
   files: Map<Text, File> = Map(),
+
+  // The bytes that the catalog would take if it were saved now.
+  catalog_size: Int = 0,
+  has_changed: Bool = false,
   forecast: Forecast = Forecast.new(),
 }
 
 // Starts an empty file system. Whatever the device held is lost.
-pub fn FileSystem.format(options: Options = Options {}) -> FileSystem fails DeviceError
+pub fn FileSystem.format(options: Options = Options {}) -> FileSystem fails Problem | DeviceError
     uses Device {
-  FileSystem { options, volume: Volume.open() }
+  if Device.geometry().block_count() < bookkeeping.header_blocks.size() { fail Problem.full }
+
+  var volume = Volume.open()
+  books = Bookkeeping.format(edit volume)
+  volume.space.start_period()
+  FileSystem { options, volume, books }
+}
+
+// Opens the file system that's on the device, as it was last synced. The device may have grown
+// since. Any other FileSystem on it mustn't be used again.
+pub fn FileSystem.mount(options: Options = Options {}) -> FileSystem fails MountError | DeviceError
+    uses Device {
+  var volume = Volume.open()
+  (books, saved) = Bookkeeping.load(edit volume)
+  files = catalog.decode(saved, volume.space.shape.block_size) else fail MountError.damaged
+  for _, file in files {
+    for piece in file.pieces {
+      if not volume.space.occupy(piece.extent) { fail MountError.damaged }
+    }
+  }
+
+  volume.space.start_period()
+  fs = FileSystem { options, volume, books, files, catalog_size: saved.size }
+  if not fs.has_room(0, 0) { fail MountError.damaged }
+  fs
 }
 
 // In sorted order.
@@ -67,20 +99,43 @@ pub fn FileSystem.names(self) -> List<Text> { @files.keys().sorted() }
 pub fn FileSystem.size_of(self, name: Str) -> Int? { @files.get(name)?.size }
 
 // Makes an empty file.
-pub fn FileSystem.create(edit self, name: Str) fails Problem {
-  if @files.has(name) { fail :exists(name) }
+pub fn FileSystem.create(edit self, name: Str) fails Problem | DeviceError uses Device {
+  if @files.has(name) { fail Problem.exists(name) }
+
+  entry_size = catalog.entry_size(name, 0)
+  @make_room(0, entry_size)
   @files[name] = File.new()
+  @catalog_size += entry_size
+  @has_changed = true
 }
 
 // Adds all of the bytes to the end of a file, or else none of them.
 pub fn FileSystem.append(edit self, name: Str, bytes: [u8]) fails Problem | DeviceError
     uses Device {
-  edit file = @files.get(name) else fail Problem.missing(name)
-  if file.blocks_to_add(bytes.size, @volume.space.shape.block_size) > @volume.space.free_blocks() {
-    fail Problem.full
-  }
+  found = @files.get(name) else fail Problem.missing(name)
+  blocks = found.blocks_to_add(bytes.size, @volume.space.shape.block_size)
 
+  // At worst, each block is an extent of its own.
+  @make_room(blocks, blocks * catalog.bytes_per_extent)
+  edit file = @files[name]
+  pieces_before = file.pieces.size
   file.append(edit @volume, bytes)
+  @catalog_size += (file.pieces.size - pieces_before) * catalog.bytes_per_extent
+  @has_changed = true
+}
+
+// A sync frees the blocks of removed files, so it's tried before the disk is called full.
+fn FileSystem.make_room(edit self, blocks: Int, catalog_bytes: Int) {
+  if @has_room(blocks, catalog_bytes) { return }
+  @sync()
+  if not @has_room(blocks, catalog_bytes) { fail Problem.full }
+}
+
+// A sync writes a new catalog before it frees the old one. So there always has to be room for the
+// next one, and for the one after that, or a full disk could never be emptied.
+fn FileSystem.has_room(self, blocks: Int, catalog_bytes: Int) -> Bool {
+  next = bookkeeping.blocks_for(@catalog_size + catalog_bytes, @volume.space.shape.block_size)
+  blocks + next + max(next - @books.block_count, 0) <= @volume.space.free_blocks()
 }
 
 // Returns `count` bytes from `offset` on, or fewer if the file ends first.
@@ -92,18 +147,41 @@ pub fn FileSystem.read(self, name: Str, offset: Size = 0, count: Size? = none) -
   file.read(from, to, @volume.space.shape.block_size)
 }
 
-// Removes a file. This sends no discard, so the regions that it empties are still billed.
+// Removes a file, and sends no discard. If a sync has saved the file, its blocks stay live until
+// the next one, because a power cut would bring it back.
 pub fn FileSystem.remove(edit self, name: Str) fails Problem {
   file = @files.swap_remove(name) else fail :missing(name)
-  for piece in file.pieces { @volume.space.free(piece.extent) }
+  edit space = @volume.space
+  for piece in file.pieces {
+    if file.is_saved { space.retire(piece.extent) } else { space.free(piece.extent) }
+  }
+
+  @catalog_size -= catalog.entry_size(name, file.pieces.size)
+  @has_changed = true
 }
 
-// Call this when no match is running, and the next starts in `gap`. Of the discards that aren't
-// likely to be wasted, it sends as many as the device expects to finish by then, and doesn't wait
-// for them. Keep calling it now and then while the server is quiet, to release the rest.
+// Makes every change so far durable, all at once. It writes the whole catalog, so its time grows
+// with the number of files.
+pub fn FileSystem.sync(edit self) fails DeviceError uses Device {
+  if @has_changed { @save() }
+}
+
+fn FileSystem.save(edit self) {
+  @books.save(edit @volume, catalog.encode(@files))
+  for _, edit file in @files { file.is_saved = true }
+  @has_changed = false
+}
+
+// Call this when no match is running, and the next starts in `gap`. It syncs, however short the gap
+// is. Then, of the discards that aren't likely to be wasted, it sends as many as the device expects
+// to finish in time, and doesn't wait for them. Keep calling it now and then while the server is
+// quiet, to release the rest.
 pub fn FileSystem.between_matches(edit self, gap: Duration) fails DeviceError uses Device {
+  deadline = Device.now() + gap
+  @sync()
+
   cost = Device.discard_cost()
-  var time = gap
+  var time = deadline - Device.now()
   for regions in @volume.unfinished() { time -= cost.time_for(regions) }
 
   // The regions that would be reused last go first.
@@ -123,9 +201,13 @@ fn FileSystem.update_forecast(edit self) -> Int {
   @forecast.regions_needed()
 }
 
-// Discards every empty region, and waits until that's done. The device then bills for exactly the
-// regions that hold live data or bookkeeping.
+// Syncs, discards every empty region, and waits until that's done. The device then bills for
+// exactly the regions that hold live data or bookkeeping.
 pub fn FileSystem.trim(edit self) fails DeviceError uses Device {
+  @sync()
+
+  // The catalog was placed before the sync freed anything, so there may be a better place now.
+  if @books.has_region_to_itself(@volume.space) { @save() }
   for batch in @volume.space.idle_regions().chunks(@options.batch_regions) {
     @volume.discard(batch)
   }

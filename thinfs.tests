@@ -1,6 +1,9 @@
 import ./core/helpers { sample, small_disk }
+import ./device { Geometry }
+import ./sim_disk { SimDisk }
 
-with Device = small_disk(16)
+// The headers take the first two blocks of region 0.
+with Device = small_disk(32)
 
 test "files that grow side by side read back, from any offset" {
   var fs = FileSystem.format()
@@ -34,16 +37,18 @@ test "a name has to be new to create, and known for anything else" {
   expect fs.append("a", [1]) fails Problem.missing("a")
 }
 
-test "an append that doesn't fit changes nothing, and fits after a removal" {
+test "an append that doesn't fit changes nothing, and fits after a removal"
+    with Device = SimDisk.new(Geometry { region_blocks: 16, region_count: 16 }) {
   var fs = FileSystem.format()
   fs.create("a")
   fs.create("b")
-  fs.append("a", sample(2000))
-  expect fs.append("b", sample(2500)) fails Problem.full
+  fs.append("a", sample(100 * 4096))
+  bytes = sample(250 * 4096)
+  expect fs.append("b", bytes) fails Problem.full
   expect fs.size_of("b") == 0
   fs.remove("a")
-  fs.append("b", sample(2500))
-  expect fs.read("b") == sample(2500)
+  fs.append("b", bytes)
+  expect fs.read("b") == bytes
 }
 
 // Makes a file of this many regions' worth of bytes.
@@ -57,16 +62,16 @@ test "a trim releases the empty regions in batches, and leaves the others" {
   save(edit fs, "gone", 5)
   save(edit fs, "kept", 2)
   fs.remove("gone")
-  expect Device.billed_count == 7 and fs.usage().idle_regions == 5
+  expect Device.billed_count == 8 and fs.usage().idle_regions == 4
   fs.trim()
-  expect Device.billed_regions() == [5, 6] and Device.meter.discards == 3
+  expect Device.billed_regions() == [0, 5, 6, 7] and Device.meter.discards == 2
   expect fs.read("kept") == sample(512, 2)
   expect fs.usage() == Usage {
-    used_regions: 2,
+    used_regions: 4,
     idle_regions: 0,
     discarding_regions: 0,
-    released_regions: 14,
-    live_blocks: 8,
+    released_regions: 28,
+    live_blocks: 11,
   }
 }
 
@@ -74,10 +79,10 @@ test "a trim also releases what the disk held before it was formatted" {
   Device.write(0, sample(4096))
   var fs = FileSystem.format()
   fs.trim()
-  expect Device.billed_regions() == []
+  expect Device.billed_regions() == [0]
 }
 
-// Regions 0 to 9 are idle, and none is kept back.
+// Regions 1 to 10 are idle, and none is kept back.
 fn after_a_purge() -> FileSystem {
   var fs = FileSystem.format(Options { batch_regions: 4, horizon: 0s })
   save(edit fs, "old", 10)
@@ -91,9 +96,9 @@ test "a break sends only what ends in time, so the next match isn't blocked" {
   fs.between_matches(70ms)
   expect fs.usage().discarding_regions == 6 and Device.meter.discards == 2
   Device.advance(70ms)
-  expect fs.usage().discarding_regions == 0 and fs.usage().released_regions == 12
+  expect fs.usage().discarding_regions == 0 and fs.usage().released_regions == 27
   save(edit fs, "next", 1)
-  expect Device.billed_regions() == [0, 1, 2, 3] and Device.meter.blocked == 0s
+  expect Device.billed_regions() == [0, 1, 2, 3, 4] and Device.meter.blocked == 0s
 }
 
 test "a break that's too short sends nothing" {
@@ -108,7 +113,7 @@ test "a match that starts early writes around the discards, and loses nothing to
   save(edit fs, "early", each(2, 8, 14))
   size = fs.size_of("early") else 0
   fs.trim()
-  expect fs.read("early") == sample(size, size / 256) and Device.billed_count == size / 256
+  expect fs.read("early") == sample(size, size / 256) and Device.billed_count == 1 + size / 256
 }
 
 test "regions that each match reuses aren't discarded until the server goes quiet" {
@@ -120,11 +125,11 @@ test "regions that each match reuses aren't discarded until the server goes quie
     fs.between_matches(5s)
   }
 
-  expect Device.meter.discards == 0 and Device.billed_count == 3
+  expect Device.meter.discards == 0 and Device.billed_count == 4
   Device.advance(30m)
   fs.between_matches(5s)
   Device.advance(5s)
-  expect Device.meter.discards == 1 and Device.billed_count == 0
+  expect Device.meter.discards == 1 and Device.billed_count == 1
 }
 
 test "after a large purge, only what the matches will need is kept back" {
@@ -135,5 +140,67 @@ test "after a large purge, only what the matches will need is kept back" {
   save(edit fs, "replay", 2)
   fs.remove("archive")
   fs.between_matches(5s)
-  expect fs.usage().idle_regions == 2 and fs.usage().discarding_regions == 10
+  expect fs.usage().idle_regions == 2 and fs.usage().discarding_regions == 9
+}
+
+test "a mount finds what was synced, and carries on from there" {
+  var before = FileSystem.format()
+  before.create("a")
+  before.append("a", sample(100))
+  before.sync()
+  before.append("a", sample(500, 1))
+  before.create("unsynced")
+
+  var fs = FileSystem.mount()
+  fs.append("a", sample(90, 2))
+  expect fs.names() == ["a"] and fs.read("a") == sample(100) + sample(90, 2)
+}
+
+test "a synced file's blocks aren't reused until its removal is synced" {
+  var fs = FileSystem.format()
+  save(edit fs, "a", 3)
+  fs.sync()
+  fs.remove("a")
+  save(edit fs, "b", 4)
+  expect FileSystem.mount().read("a") == sample(768, 3)
+}
+
+test "a disk that's full to the last byte can be emptied, down to its headers" {
+  var fs = FileSystem.format(), size = 0
+  fs.create("a")
+  for _ in 0..9000 {
+    fs.append("a", [1]) catch Problem.full { break }
+    size += 1
+  }
+
+  // The headers take two of the 128 blocks, and each of two catalogs may take two.
+  expect size == 122 * 64
+  expect fs.create("b".repeat(100)) fails Problem.full
+  fs.remove("a")
+  fs.trim()
+  expect Device.billed_regions() == [0]
+}
+
+test "a trim doesn't leave the catalog in a region of its own, if another has room" {
+  var fs = FileSystem.format()
+  save(edit fs, "a", 5)
+  fs.create("empty")
+  fs.sync()
+  fs.remove("a")
+  fs.trim()
+  expect Device.billed_regions() == [0]
+}
+
+test "a disk needs room for the headers"
+    with Device = SimDisk.new(Geometry { region_blocks: 1, region_count: 1 }) {
+  expect FileSystem.format() fails Problem.full
+  expect FileSystem.mount() fails MountError.not_formatted
+}
+
+test "a catalog whose files share a block is refused" {
+  var fs = FileSystem.format()
+  save(edit fs, "a", 1)
+  fs.files["b"] = copy fs.files["a"]
+  fs.sync()
+  expect FileSystem.mount() fails MountError.damaged
 }

@@ -7,6 +7,7 @@
 import crc { crc32 }
 import ../device { Device, DeviceError, Extent }
 import ./file { write_padded }
+import ./space { Space }
 import ./volume { Volume }
 
 pub const header_blocks = Extent { first: 0, end: 2 }
@@ -27,10 +28,20 @@ MountError is Shown {
 data Header { block_size: Int, first_block: Int = 0, catalog_size: Int = 0, catalog_crc: u32 = 0 }
 
 // The blocks that hold the catalog that was last saved.
-pub type Bookkeeping { pub readonly extents: List<Extent> = [] }
+pub type Bookkeeping { extents: List<Extent> = [], pub readonly block_count: Int = 0 }
 
 pub fn blocks_for(catalog_size: Int, block_size: Int) -> Int {
   catalog_size.ceil_div(block_size - link_size)
+}
+
+// Whether some region is only in use because of the catalog.
+pub fn Bookkeeping.has_region_to_itself(self, space: Space) -> Bool {
+  var held = Map<Int, Int>()
+  for extent in @extents {
+    for block in extent.first..extent.end { held.increment(space.shape.region_of(block)) }
+  }
+
+  held.any((index, blocks) => space.regions[index].blocks.live == blocks)
 }
 
 // Saves an empty catalog on a volume that has just been opened, and has room for the headers.
@@ -45,7 +56,8 @@ pub fn Bookkeeping.format(edit volume: Volume) -> Bookkeeping {
 pub fn Bookkeeping.save(edit self, edit volume: Volume, catalog: [u8]) {
   block_size = volume.space.shape.block_size
   for extent in @extents { volume.space.retire(extent) }
-  extents = volume.allocate(blocks_for(catalog.size, block_size))
+  @block_count = blocks_for(catalog.size, block_size)
+  extents = volume.allocate(@block_count)
   var rest = catalog
   for at, extent in extents {
     var bytes = List<u8>()
@@ -105,7 +117,7 @@ pub fn Bookkeeping.load(edit volume: Volume) -> (Bookkeeping, List<u8>) {
     Device.flush()
   }
 
-  (Bookkeeping { extents }, catalog)
+  (Bookkeeping { block_count: extents.size, extents }, catalog)
 }
 
 fn read_block(block: Int, block_size: Int) -> List<u8> {

@@ -1,7 +1,8 @@
 fn two_files() -> Map<Text, File> {
   extents = [Extent { first: 9, end: 11 }, Extent { first: 2, end: 3 }]
   replay = File.from_saved(130, extents, 64) else panic("130 bytes take three blocks")
-  Map.of_pairs([("finał", replay), ("", File.new())])
+  empty = File.from_saved(0, [], 64) else panic("an empty file takes no blocks")
+  Map.of_pairs([("finał", replay), ("", empty)])
 }
 
 test "a catalog reads back, and takes the room that was expected" {

@@ -6,13 +6,19 @@ import ./volume { Volume }
 // `start` is the number of the file's blocks that come before this extent.
 pub data Piece { start: Int, extent: Extent }
 
-pub type File { pub readonly size: Int = 0, pub readonly pieces: List<Piece> = [] }
+pub type File {
+  pub readonly size: Int = 0,
+  pub readonly pieces: List<Piece> = [],
+
+  // Whether the catalog on the disk lists it, so that a power cut could bring it back.
+  pub is_saved: Bool = false,
+}
 
 pub fn File.new() -> File { File {} }
 
 // Returns none unless the extents have exactly the blocks that a file of this size needs.
 pub fn File.from_saved(size: Int, extents: [Extent], block_size: Int) -> File? {
-  var file = File { size }, blocks_left = size.ceil_div(block_size)
+  var file = File { size, is_saved: true }, blocks_left = size.ceil_div(block_size)
   for extent in extents {
     if not (0 < extent.size() <= blocks_left) { return none }
     blocks_left -= extent.size()
