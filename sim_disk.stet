@@ -6,6 +6,7 @@
 
 pub module
 
+import random
 import ./device { Device, DeviceError, DiscardCost, Extent, Geometry }
 
 pub data Timing {
@@ -32,6 +33,9 @@ type Region { bytes: List<u8> = [], discards_in_flight: Size = 0 }
 
 type Discard { regions: List<Int>, ends: Duration }
 
+// A write to one region, with the bytes that it replaced. Any beyond those were zeros.
+type Unflushed { offset: Int, size: Int, replaced: List<u8> }
+
 pub type SimDisk {
   pub readonly shape: Geometry,
   pub readonly timing: Timing,
@@ -40,6 +44,8 @@ pub type SimDisk {
   pub readonly meter: Meter = Meter {},
   regions: List<Region>,
   queue: Deque<Discard> = Deque(),
+  unflushed: Map<Int, List<Unflushed>> = Map(),
+  requests_until_failure: Size? = none,
 }
 
 pub fn SimDisk.new(shape: Geometry, timing: Timing = Timing {}) -> SimDisk {
@@ -65,6 +71,45 @@ pub fn SimDisk.advance(edit self, span: Duration) {
   @bill_until(until)
 }
 
+// Lets this many more requests through, and fails the rest until `recover` or `cut_power`.
+pub fn SimDisk.fail_after(edit self, requests: Size) { @requests_until_failure = requests }
+
+// Ends a failure, with nothing lost.
+pub fn SimDisk.recover(edit self) { @requests_until_failure = none }
+
+// Cuts the power, and restores it. The seed decides which of the discards in flight take effect,
+// and which of the blocks that were written since the last flush are kept, lost or torn.
+pub fn SimDisk.cut_power(edit self, seed: Int) {
+  var rng = random.new(seed)
+  block_size = @shape.block_size
+  for index, writes in @unflushed {
+    edit stored = @regions[index].bytes
+    for write in reverse writes {
+      for at in 0..write.size by block_size {
+        kept = [0, rng.below(block_size), block_size][rng.below(3)]
+        edit lost = stored[write.offset + at + kept..write.offset + at + block_size]
+        read_stored(write.replaced, at + kept, edit lost)
+      }
+    }
+  }
+
+  @unflushed.clear()
+  while @queue.pop_front() is some(discard) {
+    for index in discard.regions {
+      @regions[index].discards_in_flight -= 1
+      if rng.chance(0.5) { @forget(index) }
+    }
+  }
+
+  @recover()
+}
+
+fn SimDisk.accept_request(edit self) {
+  left = @requests_until_failure else return
+  if left == 0 { fail DeviceError { reason: "a simulated failure" } }
+  @requests_until_failure = left - 1
+}
+
 fn SimDisk.bill_until(edit self, until: Duration) {
   @meter.region_seconds += F64(@billed_count) * (until - @time).float_seconds()
   @time = until
@@ -74,11 +119,15 @@ fn SimDisk.finish_discard(edit self) {
   discard = @queue.pop_front() else return
   @bill_until(discard.ends)
   for index in discard.regions {
-    edit region = @regions[index]
-    region.discards_in_flight -= 1
-    if not region.bytes.is_empty() { @billed_count -= 1 }
-    region.bytes = []
+    @regions[index].discards_in_flight -= 1
+    @forget(index)
   }
+}
+
+fn SimDisk.forget(edit self, index: Int) {
+  if not @regions[index].bytes.is_empty() { @billed_count -= 1 }
+  @regions[index].bytes = []
+  _ = @unflushed.swap_remove(index)
 }
 
 fn SimDisk.block_behind_discard(edit self) {
@@ -119,6 +168,17 @@ fn parts_of(shape: Geometry, first: Int, size: Int) -> List<Part> {
   parts
 }
 
+// The part of a range that's stored, which may be none of it.
+fn stored_part(stored: [u8], offset: Int, size: Int) -> [u8] {
+  stored[min(offset, stored.size)..].first_items(size)
+}
+
+fn read_stored(stored: [u8], offset: Int, edit bytes: [u8]) {
+  found = stored_part(stored, offset, bytes.size)
+  bytes[..found.size].copy_from(found)
+  bytes[found.size..].fill(0)
+}
+
 pub SimDisk is Device {
   fn geometry(self) -> Geometry { @shape }
   fn discard_cost(self) -> DiscardCost { @timing.discard }
@@ -128,12 +188,14 @@ pub SimDisk is Device {
 
   fn read(edit self, first: Int, edit bytes: [u8]) fails DeviceError {
     parts = parts_of(@shape, first, bytes.size)
+    @accept_request()
     @serve(bytes.size / @shape.block_size)
     for part in parts {
-      stored = @regions[part.region].bytes
-      found = stored[min(part.offset, stored.size)..].first_items(part.size)
-      bytes[part.at..part.at + found.size].copy_from(found)
-      bytes[part.at + found.size..part.at + part.size].fill(0)
+      read_stored(
+        @regions[part.region].bytes,
+        part.offset,
+        edit bytes[part.at..part.at + part.size],
+      )
     }
   }
 
@@ -143,19 +205,28 @@ pub SimDisk is Device {
       panic("a block was written while its discard was in flight")
     }
 
+    @accept_request()
     @serve(bytes.size / @shape.block_size)
     @meter.writes += 1
     for part in parts {
       edit stored = @regions[part.region].bytes
       if stored.is_empty() { @billed_count += 1 }
+      replaced = stored_part(stored, part.offset, part.size)
+      write = Unflushed { offset: part.offset, size: part.size, replaced }
+      @unflushed.get_or_insert(part.region, []).push(write)
       stored.grow_to(part.offset + part.size, 0)
       stored[part.offset..part.offset + part.size].copy_from(bytes[part.at..part.at + part.size])
     }
   }
 
-  fn flush(edit self) fails DeviceError { @serve(0) }
+  fn flush(edit self) fails DeviceError {
+    @accept_request()
+    @serve(0)
+    @unflushed.clear()
+  }
 
   fn discard(edit self, extents: [Extent]) fails DeviceError {
+    @accept_request()
     var regions = List<Int>()
     for extent in extents {
       if not (0 <= extent.first < extent.end <= @shape.block_count()) {
@@ -179,5 +250,8 @@ pub SimDisk is Device {
     @queue.push_back(Discard { regions, ends })
   }
 
-  fn wait_for_discard(edit self) fails DeviceError { @block_behind_discard() }
+  fn wait_for_discard(edit self) fails DeviceError {
+    @accept_request()
+    @block_behind_discard()
+  }
 }

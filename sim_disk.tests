@@ -39,3 +39,39 @@ test "a write is blocked by the discard that's running, and overtakes the next" 
   Device.wait_for_discard()
   expect Device.meter.blocked == 40ms and Device.now() == 50ms
 }
+
+test "a power cut keeps what was flushed, and keeps, loses or tears the rest" {
+  var new_bytes_seen = Set<Int>()
+  for seed in 0..20 {
+    Device.write(0, [u8(1); 128])
+    Device.flush()
+    Device.write(1, [u8(2); 64])
+    Device.cut_power(seed)
+    expect read_block(0) == [u8(1); 64] and read_block(1).all(byte => byte is 1 | 2)
+    new_bytes_seen.add(read_block(1).count(byte => byte == 2))
+  }
+
+  expect new_bytes_seen.has(0) and new_bytes_seen.has(64) and new_bytes_seen.size > 2
+}
+
+test "a power cut ends the discards in flight, whether or not they took effect" {
+  var counts_seen = Set<Int>()
+  for seed in 0..20 {
+    Device.write(0, [u8(1); 64])
+    Device.discard([Extent { first: 0, end: 2 }])
+    Device.cut_power(seed)
+    expect Device.discards_in_flight() == 0
+    counts_seen.add(Device.billed_count)
+  }
+
+  expect counts_seen == Set.of([0, 1])
+}
+
+test "requests fail from the chosen one on, until the disk recovers" {
+  Device.fail_after(1)
+  Device.write(0, [u8(1); 64])
+  expect Device.write(0, [u8(2); 64]) fails DeviceError { .. }
+  expect Device.flush() fails DeviceError { .. }
+  Device.recover()
+  expect read_block(0) == [u8(1); 64]
+}
