@@ -1,6 +1,8 @@
 // A file system for thinly provisioned disks, which gives freed space back.
 //
-// Call it inside `with Device = …`, and always with the device that it was made on.
+// Call it inside `with Device = …`, and always with the device that it was made on. After a
+// change fails with a DeviceError, so does every later call that can, until the disk is mounted
+// again.
 
 pub module
 
@@ -60,6 +62,7 @@ pub unique type FileSystem {
   catalog_size: Int = 0,
   has_changed: Bool = false,
   forecast: Forecast = Forecast.new(),
+  failure: DeviceError? = none,
 }
 
 // Starts an empty file system. Whatever the device held is lost.
@@ -100,6 +103,7 @@ pub fn FileSystem.size_of(self, name: Str) -> Int? { @files.get(name)?.size }
 
 // Makes an empty file.
 pub fn FileSystem.create(edit self, name: Str) fails Problem | DeviceError uses Device {
+  @check_running()
   if @files.has(name) { fail Problem.exists(name) }
 
   entry_size = catalog.entry_size(name, 0)
@@ -112,6 +116,7 @@ pub fn FileSystem.create(edit self, name: Str) fails Problem | DeviceError uses 
 // Adds all of the bytes to the end of a file, or else none of them.
 pub fn FileSystem.append(edit self, name: Str, bytes: [u8]) fails Problem | DeviceError
     uses Device {
+  @check_running()
   found = @files.get(name) else fail Problem.missing(name)
   blocks = found.blocks_to_add(bytes.size, @volume.space.shape.block_size)
 
@@ -119,7 +124,7 @@ pub fn FileSystem.append(edit self, name: Str, bytes: [u8]) fails Problem | Devi
   @make_room(blocks, blocks * catalog.bytes_per_extent)
   edit file = @files[name]
   pieces_before = file.pieces.size
-  file.append(edit @volume, bytes)
+  file.append(edit @volume, bytes) catch e { fail @stop(e) }
   @catalog_size += (file.pieces.size - pieces_before) * catalog.bytes_per_extent
   @has_changed = true
 }
@@ -141,6 +146,7 @@ fn FileSystem.has_room(self, blocks: Int, catalog_bytes: Int) -> Bool {
 // Returns `count` bytes from `offset` on, or fewer if the file ends first.
 pub fn FileSystem.read(self, name: Str, offset: Size = 0, count: Size? = none) -> List<u8>
     fails Problem | DeviceError uses Device {
+  @check_running()
   file = @files.get(name) else fail Problem.missing(name)
   from = min(offset, file.size)
   to = min(from + (count else file.size), file.size)
@@ -149,8 +155,9 @@ pub fn FileSystem.read(self, name: Str, offset: Size = 0, count: Size? = none) -
 
 // Removes a file, and sends no discard. If a sync has saved the file, its blocks stay live until
 // the next one, because a power cut would bring it back.
-pub fn FileSystem.remove(edit self, name: Str) fails Problem {
-  file = @files.swap_remove(name) else fail :missing(name)
+pub fn FileSystem.remove(edit self, name: Str) fails Problem | DeviceError {
+  @check_running()
+  file = @files.swap_remove(name) else fail Problem.missing(name)
   edit space = @volume.space
   for piece in file.pieces {
     if file.is_saved { space.retire(piece.extent) } else { space.free(piece.extent) }
@@ -163,11 +170,12 @@ pub fn FileSystem.remove(edit self, name: Str) fails Problem {
 // Makes every change so far durable, all at once. It writes the whole catalog, so its time grows
 // with the number of files.
 pub fn FileSystem.sync(edit self) fails DeviceError uses Device {
+  @check_running()
   if @has_changed { @save() }
 }
 
 fn FileSystem.save(edit self) {
-  @books.save(edit @volume, catalog.encode(@files))
+  @books.save(edit @volume, catalog.encode(@files)) catch e { fail @stop(e) }
   for _, edit file in @files { file.is_saved = true }
   @has_changed = false
 }
@@ -188,7 +196,7 @@ pub fn FileSystem.between_matches(edit self, gap: Duration) fails DeviceError us
   var idle = @volume.space.idle_regions()
   spare = idle.size - @update_forecast()
   for size in schedule.batches_within(time, spare, @options.batch_regions, cost) {
-    @volume.discard(idle.split_off(idle.size - size))
+    @volume.discard(idle.split_off(idle.size - size)) catch e { fail @stop(e) }
   }
 }
 
@@ -209,10 +217,10 @@ pub fn FileSystem.trim(edit self) fails DeviceError uses Device {
   // The catalog was placed before the sync freed anything, so there may be a better place now.
   if @books.has_region_to_itself(@volume.space) { @save() }
   for batch in @volume.space.idle_regions().chunks(@options.batch_regions) {
-    @volume.discard(batch)
+    @volume.discard(batch) catch e { fail @stop(e) }
   }
 
-  @volume.wait_for_discards()
+  @volume.wait_for_discards() catch e { fail @stop(e) }
 }
 
 pub fn FileSystem.usage(self) -> Usage uses Device {
@@ -229,4 +237,15 @@ pub fn FileSystem.usage(self) -> Usage uses Device {
       - discarding_regions,
     live_blocks: space.live_blocks,
   }
+}
+
+// There's no telling how much of a failed change reached the disk, so what's in memory can no
+// longer be trusted to say which blocks are free.
+fn FileSystem.stop(edit self, failure: DeviceError) -> DeviceError {
+  @failure = failure
+  failure
+}
+
+fn FileSystem.check_running(self) {
+  if @failure is some(failure) { fail failure }
 }

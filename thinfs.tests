@@ -204,3 +204,48 @@ test "a catalog whose files share a block is refused" {
   fs.sync()
   expect FileSystem.mount() fails MountError.damaged
 }
+
+test "after a change fails, nothing more is done until the disk is mounted again" {
+  var fs = FileSystem.format()
+  save(edit fs, "a", 1)
+  Device.fail_after(0)
+  expect fs.sync() fails DeviceError { .. }
+  Device.recover()
+  expect fs.create("b") fails DeviceError { .. }
+  expect fs.append("a", [1]) fails DeviceError { .. }
+  expect fs.read("a") fails DeviceError { .. }
+  expect fs.remove("a") fails DeviceError { .. }
+  expect fs.between_matches(1s) fails DeviceError { .. }
+  expect fs.trim() fails DeviceError { .. }
+  expect FileSystem.mount().names() == []
+}
+
+test "a failed read can be tried again" {
+  var fs = FileSystem.format()
+  save(edit fs, "a", 1)
+  fs.sync()
+  Device.fail_after(0)
+  expect fs.read("a") fails DeviceError { .. }
+  Device.recover()
+  expect fs.read("a") == sample(256, 1)
+}
+
+test "a power cut at any request of a break leaves the files from before it or after it" {
+  var fs = FileSystem.format(Options { batch_regions: 2, horizon: 0s })
+  save(edit fs, "old", 5)
+  fs.sync()
+  fs.remove("old")
+  save(edit fs, "new", 3)
+  Device.fail_after(each(0..16))
+  var is_synced = true
+  fs.between_matches(1s) catch _ { is_synced = false }
+  Device.cut_power(each(0..8))
+
+  var after = FileSystem.mount()
+  after.trim()
+  if is_synced or after.names() != ["old"] {
+    expect after.names() == ["new"] and after.read("new") == sample(768, 3)
+  } else {
+    expect after.read("old") == sample(1280, 5)
+  }
+}
