@@ -37,6 +37,10 @@ pub data Options {
   // A break keeps back as many empty regions as the server grew by, at most, within this time,
   // since they're likely to be written again soon. With 0s it keeps none.
   horizon: Duration = 30m,
+
+  // Appends are held in memory until they come to more than this, over all the files. Matches that
+  // record side by side then get long runs of blocks, and not every other one.
+  buffer_bytes: Size = 4 << 20,
 }
 
 // Every region is counted once, and all but the released ones are billed.
@@ -48,6 +52,8 @@ pub data Usage {
   idle_regions: Int,
   discarding_regions: Int,
   released_regions: Int,
+
+  // This leaves out the appends that are still in memory.
   live_blocks: Int,
 }
 
@@ -58,8 +64,13 @@ pub unique type FileSystem {
   books: Bookkeeping,
   files: Map<Text, File> = Map(),
 
-  // The bytes that the catalog would take if it were saved now.
+  // The bytes that the catalog takes for the files and the extents that they have so far.
   catalog_size: Int = 0,
+
+  // The files whose buffers aren't empty, with the bytes in those and the blocks that they'll take.
+  buffered_files: Set<Text> = Set(),
+  buffered_bytes: Int = 0,
+  blocks_owed: Int = 0,
   has_changed: Bool = false,
   forecast: Forecast = Forecast.new(),
   failure: DeviceError? = none,
@@ -99,7 +110,7 @@ pub fn FileSystem.mount(options: Options = Options {}) -> FileSystem fails Mount
 pub fn FileSystem.names(self) -> List<Text> { @files.keys().sorted() }
 
 // Returns none if there's no such file.
-pub fn FileSystem.size_of(self, name: Str) -> Int? { @files.get(name)?.size }
+pub fn FileSystem.size_of(self, name: Str) -> Int? { @files.get(name)?.size() }
 
 // Makes an empty file.
 pub fn FileSystem.create(edit self, name: Str) fails Problem | DeviceError uses Device {
@@ -119,14 +130,34 @@ pub fn FileSystem.append(edit self, name: Str, bytes: [u8]) fails Problem | Devi
   @check_running()
   found = @files.get(name) else fail Problem.missing(name)
   blocks = found.blocks_to_add(bytes.size, @volume.space.shape.block_size)
+  if blocks > 0 { @make_room(blocks, 0) }
+  if bytes.is_empty() { return }
 
-  // At worst, each block is an extent of its own.
-  @make_room(blocks, blocks * catalog.bytes_per_extent)
+  @has_changed = true
+  if @buffered_bytes + bytes.size > @options.buffer_bytes {
+    @write_buffers()
+    @write_out(name, bytes)
+    return
+  }
+
+  edit file = @files[name]
+  if file.buffer.is_empty() { @buffered_files.add(name) }
+  file.add_to_buffer(bytes)
+  @buffered_bytes += bytes.size
+  @blocks_owed += blocks
+}
+
+fn FileSystem.write_buffers(edit self) {
+  for name in replace(edit @buffered_files, Set()) { @write_out(name, []) }
+  @buffered_bytes = 0
+  @blocks_owed = 0
+}
+
+fn FileSystem.write_out(edit self, name: Str, bytes: [u8]) {
   edit file = @files[name]
   pieces_before = file.pieces.size
-  file.append(edit @volume, bytes) catch e { fail @stop(e) }
+  file.write_out(edit @volume, bytes) catch e { fail @stop(e) }
   @catalog_size += (file.pieces.size - pieces_before) * catalog.bytes_per_extent
-  @has_changed = true
 }
 
 // A sync frees the blocks of removed files, so it's tried before the disk is called full.
@@ -139,8 +170,11 @@ fn FileSystem.make_room(edit self, blocks: Int, catalog_bytes: Int) {
 // A sync writes a new catalog before it frees the old one. So there always has to be room for the
 // next one, and for the one after that, or a full disk could never be emptied.
 fn FileSystem.has_room(self, blocks: Int, catalog_bytes: Int) -> Bool {
-  next = bookkeeping.blocks_for(@catalog_size + catalog_bytes, @volume.space.shape.block_size)
-  blocks + next + max(next - @books.block_count, 0) <= @volume.space.free_blocks()
+  // At worst, each block that hasn't been placed will be an extent of its own.
+  unplaced = @blocks_owed + blocks
+  catalog_size = @catalog_size + catalog_bytes + unplaced * catalog.bytes_per_extent
+  next = bookkeeping.blocks_for(catalog_size, @volume.space.shape.block_size)
+  unplaced + next + max(next - @books.block_count, 0) <= @volume.space.free_blocks()
 }
 
 // Returns `count` bytes from `offset` on, or fewer if the file ends first.
@@ -148,8 +182,8 @@ pub fn FileSystem.read(self, name: Str, offset: Size = 0, count: Size? = none) -
     fails Problem | DeviceError uses Device {
   @check_running()
   file = @files.get(name) else fail Problem.missing(name)
-  from = min(offset, file.size)
-  to = min(from + (count else file.size), file.size)
+  from = min(offset, file.size())
+  to = min(from + (count else file.size()), file.size())
   file.read(from, to, @volume.space.shape.block_size)
 }
 
@@ -163,6 +197,9 @@ pub fn FileSystem.remove(edit self, name: Str) fails Problem | DeviceError {
     if file.is_saved { space.retire(piece.extent) } else { space.free(piece.extent) }
   }
 
+  @buffered_files.swap_remove(name)
+  @buffered_bytes -= file.buffer.size
+  @blocks_owed -= file.blocks_owed(space.shape.block_size)
   @catalog_size -= catalog.entry_size(name, file.pieces.size)
   @has_changed = true
 }
@@ -175,6 +212,7 @@ pub fn FileSystem.sync(edit self) fails DeviceError uses Device {
 }
 
 fn FileSystem.save(edit self) {
+  @write_buffers()
   @books.save(edit @volume, catalog.encode(@files)) catch e { fail @stop(e) }
   for _, edit file in @files { file.is_saved = true }
   @has_changed = false

@@ -6,7 +6,7 @@ import ./sim_disk { SimDisk }
 with Device = small_disk(32)
 
 test "files that grow side by side read back, from any offset" {
-  var fs = FileSystem.format()
+  var fs = FileSystem.format(Options { buffer_bytes: each(0, 300, 2000) })
   fs.create("b")
   fs.create("a")
   (a, b) = (sample(700, 1), sample(700, 2))
@@ -51,10 +51,11 @@ test "an append that doesn't fit changes nothing, and fits after a removal"
   expect fs.read("b") == bytes
 }
 
-// Makes a file of this many regions' worth of bytes.
+// Makes a file of this many regions' worth of bytes, and puts them on the disk without a sync.
 fn save(edit fs: FileSystem, name: Str, regions: Int) {
   fs.create(name)
   fs.append(name, sample(256 * regions, regions))
+  fs.write_buffers()
 }
 
 test "a trim releases the empty regions in batches, and leaves the others" {
@@ -149,7 +150,7 @@ test "a mount finds what was synced, and carries on from there" {
   before.append("a", sample(100))
   before.sync()
   before.append("a", sample(500, 1))
-  before.create("unsynced")
+  save(edit before, "unsynced", 1)
 
   var fs = FileSystem.mount()
   fs.append("a", sample(90, 2))
@@ -166,15 +167,18 @@ test "a synced file's blocks aren't reused until its removal is synced" {
 }
 
 test "a disk that's full to the last byte can be emptied, down to its headers" {
-  var fs = FileSystem.format(), size = 0
+  // Buffered appends force syncs near the end, whose catalogs split the file into more extents.
+  (buffer_bytes, catalog_blocks) = each((0, 2), (1 << 20, 3))
+  var fs = FileSystem.format(Options { buffer_bytes }), size = 0
   fs.create("a")
   for _ in 0..9000 {
     fs.append("a", [1]) catch Problem.full { break }
     size += 1
   }
 
-  // The headers take two of the 128 blocks, and each of two catalogs may take two.
-  expect size == 122 * 64
+  // The headers take two of the 128 blocks, and there's room for two catalogs.
+  expect bookkeeping.blocks_for(fs.catalog_size + catalog.bytes_per_extent, 64) == catalog_blocks
+  expect size == (126 - 2 * catalog_blocks) * 64
   expect fs.create("b".repeat(100)) fails Problem.full
   fs.remove("a")
   fs.trim()
@@ -248,4 +252,26 @@ test "a power cut at any request of a break leaves the files from before it or a
   } else {
     expect after.read("old") == sample(1280, 5)
   }
+}
+
+test "small appends to files side by side are written as one run for each" {
+  var fs = FileSystem.format()
+  for name in ["a", "b"] { fs.create(name) }
+  writes_before = Device.meter.writes
+  for _ in 0..100 {
+    for name in ["a", "b"] { fs.append(name, sample(16)) }
+  }
+
+  fs.write_buffers()
+  expect Device.meter.writes == writes_before + 2
+  expect fs.files.all((_, file) => file.pieces.size == 1)
+}
+
+test "a file that's removed before it's written out is never billed" {
+  var fs = FileSystem.format()
+  fs.create("a")
+  fs.append("a", sample(3000))
+  fs.remove("a")
+  fs.sync()
+  expect Device.billed_regions() == [0] and fs.blocks_owed == 0 and fs.buffered_bytes == 0
 }

@@ -16,7 +16,7 @@ pub fn encode(files: Map<Text, File>) -> List<u8> {
   for name, file in files {
     out.put_le64(u64(name.size))
     out.extend(name)
-    out.put_le64(u64(file.size))
+    out.put_le64(u64(file.stored))
     out.put_le64(u64(file.pieces.size))
     for piece in file.pieces {
       out.put_le64(u64(piece.extent.first))

@@ -22,6 +22,6 @@ test "any number may be damaged without a panic" (at: u8, number: u64) {
   var bytes = encode(two_files())
   bytes.store_le64([0, 14, 22, 30, 38, 46, 54, 62, 70, 78][at % 10], number)
   if decode(bytes, 64) is some(files) {
-    expect files.all((_, file) => file.pieces.sum(piece => piece.extent.size()) * 64 >= file.size)
+    expect files.all((_, file) => file.pieces.sum(piece => piece.extent.size()) * 64 >= file.stored)
   }
 }

@@ -7,8 +7,10 @@ import ./volume { Volume }
 pub data Piece { start: Int, extent: Extent }
 
 pub type File {
-  pub readonly size: Int = 0,
+  // Its first `stored` bytes are in the pieces, and the rest are only in the buffer.
+  pub readonly stored: Int = 0,
   pub readonly pieces: List<Piece> = [],
+  pub readonly buffer: List<u8> = [],
 
   // Whether the catalog on the disk lists it, so that a power cut could bring it back.
   pub is_saved: Bool = false,
@@ -18,7 +20,7 @@ pub fn File.new() -> File { File {} }
 
 // Returns none unless the extents have exactly the blocks that a file of this size needs.
 pub fn File.from_saved(size: Int, extents: [Extent], block_size: Int) -> File? {
-  var file = File { size, is_saved: true }, blocks_left = size.ceil_div(block_size)
+  var file = File { stored: size, is_saved: true }, blocks_left = size.ceil_div(block_size)
   for extent in extents {
     if not (0 < extent.size() <= blocks_left) { return none }
     blocks_left -= extent.size()
@@ -28,13 +30,27 @@ pub fn File.from_saved(size: Int, extents: [Extent], block_size: Int) -> File? {
   if blocks_left == 0 { file } else { none }
 }
 
+pub fn File.size(self) -> Int { @stored + @buffer.size }
+
 // How many more blocks the file needs in order to grow by this many bytes.
 pub fn File.blocks_to_add(self, bytes: Int, block_size: Int) -> Int {
-  (@size + bytes).ceil_div(block_size) - @size.ceil_div(block_size)
+  (@size() + bytes).ceil_div(block_size) - @size().ceil_div(block_size)
 }
 
-// The volume has to have the free blocks for this.
-pub fn File.append(edit self, edit volume: Volume, bytes: [u8]) {
+// How many blocks writing out the buffer will take.
+pub fn File.blocks_owed(self, block_size: Int) -> Int {
+  @size().ceil_div(block_size) - @stored.ceil_div(block_size)
+}
+
+pub fn File.add_to_buffer(edit self, bytes: [u8]) { @buffer.extend(bytes) }
+
+// Writes out the buffer, and then these bytes. The volume has to have the free blocks for both.
+pub fn File.write_out(edit self, edit volume: Volume, bytes: [u8]) {
+  @store(edit volume, replace(edit @buffer, []))
+  @store(edit volume, bytes)
+}
+
+fn File.store(edit self, edit volume: Volume, bytes: [u8]) {
   block_size = volume.space.shape.block_size
   var rest = bytes[@fill_last_block(bytes, block_size)..]
   for extent in volume.allocate(rest.size.ceil_div(block_size)) {
@@ -44,12 +60,12 @@ pub fn File.append(edit self, edit volume: Volume, bytes: [u8]) {
     rest = rest[part.size..]
   }
 
-  @size += bytes.size
+  @stored += bytes.size
 }
 
 // Adds as many of the bytes as fit in the last block, and returns their number.
 fn File.fill_last_block(self, bytes: [u8], block_size: Int) -> Size {
-  used = @size % block_size
+  used = @stored % block_size
   if used == 0 or bytes.is_empty() { return 0 }
 
   last = @pieces[@pieces.size - 1].extent.end - 1
@@ -76,8 +92,14 @@ fn File.add_extent(edit self, extent: Extent) {
 
 // Returns the bytes from `from` up to `to`.
 pub fn File.read(self, from: Int, to: Int, block_size: Int) -> List<u8> {
-  require 0 <= from <= to <= @size
+  require 0 <= from <= to <= @size()
 
+  var bytes = @read_stored(min(from, @stored), min(to, @stored), block_size)
+  if to > @stored { bytes.extend(@buffer[max(from - @stored, 0)..to - @stored]) }
+  bytes
+}
+
+fn File.read_stored(self, from: Int, to: Int, block_size: Int) -> List<u8> {
   if from == to { return [] }
   first = from / block_size
   end = to.ceil_div(block_size)

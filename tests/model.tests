@@ -129,7 +129,12 @@ test "it agrees with a Map, and keeps the rules" (seed: u32) {
   var rng = random.new(seed)
   region_blocks = [1, 3, 4, 16][rng.below(4)]
   region_count = [32, 96][rng.below(2)] / region_blocks
-  options = Options { batch_regions: rng.between(1, 4), horizon: [0s, 30m][rng.below(2)] }
+  options = Options {
+    batch_regions: rng.between(1, 4),
+    horizon: [0s, 30m][rng.below(2)],
+    buffer_bytes: [0, 200, 5000][rng.below(3)],
+  }
+
   var disk = SimDisk.new(Geometry { block_size: 64, region_blocks, region_count })
   var fs = with Device = edit disk { FileSystem.format(options) }
   var model = Model {}
