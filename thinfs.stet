@@ -102,7 +102,7 @@ pub fn FileSystem.mount(options: Options = Options {}) -> FileSystem fails Mount
 
   volume.space.start_period()
   fs = FileSystem { options, volume, books, files, catalog_size: saved.size }
-  if not fs.has_room(0, 0) { fail MountError.damaged }
+  if fs.blocks_needed(0, 0) > fs.volume.space.free_blocks() { fail MountError.damaged }
   fs
 }
 
@@ -160,21 +160,27 @@ fn FileSystem.write_out(edit self, name: Str, bytes: [u8]) {
   @catalog_size += (file.pieces.size - pieces_before) * catalog.bytes_per_extent
 }
 
-// A sync frees the blocks of removed files, so it's tried before the disk is called full.
+// A sync frees the blocks of removed files. So it's tried before the disk is called full, and also
+// before another region is billed, as long as it would free more than it writes.
 fn FileSystem.make_room(edit self, blocks: Int, catalog_bytes: Int) {
-  if @has_room(blocks, catalog_bytes) { return }
-  @sync()
-  if not @has_room(blocks, catalog_bytes) { fail Problem.full }
+  needed = @blocks_needed(blocks, catalog_bytes)
+  space = @volume.space
+  could_save = needed > space.paid_for_blocks() and space.retired_blocks > @books.block_count
+  if could_save or needed > space.free_blocks() {
+    @sync()
+    if @blocks_needed(blocks, catalog_bytes) > @volume.space.free_blocks() { fail Problem.full }
+  }
 }
 
-// A sync writes a new catalog before it frees the old one. So there always has to be room for the
-// next one, and for the one after that, or a full disk could never be emptied.
-fn FileSystem.has_room(self, blocks: Int, catalog_bytes: Int) -> Bool {
+// How many blocks have to be free, in order to add these blocks and bytes of catalog. A sync writes
+// a new catalog before it frees the old one. So there always has to be room for the next one, and
+// for the one after that, or a full disk could never be emptied.
+fn FileSystem.blocks_needed(self, blocks: Int, catalog_bytes: Int) -> Int {
   // At worst, each block that hasn't been placed will be an extent of its own.
   unplaced = @blocks_owed + blocks
   catalog_size = @catalog_size + catalog_bytes + unplaced * catalog.bytes_per_extent
   next = bookkeeping.blocks_for(catalog_size, @volume.space.shape.block_size)
-  unplaced + next + max(next - @books.block_count, 0) <= @volume.space.free_blocks()
+  unplaced + next + max(next - @books.block_count, 0)
 }
 
 // Returns `count` bytes from `offset` on, or fewer if the file ends first.
@@ -263,7 +269,7 @@ pub fn FileSystem.trim(edit self) fails DeviceError uses Device {
 
 pub fn FileSystem.usage(self) -> Usage uses Device {
   space = @volume.space
-  idle_regions = space.idle_regions().size
+  idle_regions = space.idle_count
   discarding_regions = @volume.unfinished().sum()
   Usage {
     used_regions: space.used_regions,

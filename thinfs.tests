@@ -160,6 +160,10 @@ test "a mount finds what was synced, and carries on from there" {
 test "a synced file's blocks aren't reused until its removal is synced" {
   var fs = FileSystem.format()
   save(edit fs, "a", 3)
+
+  // This leaves paid-for room, so that writing "b" has no reason to sync.
+  save(edit fs, "spare", 10)
+  fs.remove("spare")
   fs.sync()
   fs.remove("a")
   save(edit fs, "b", 4)
@@ -238,8 +242,8 @@ test "a power cut at any request of a break leaves the files from before it or a
   var fs = FileSystem.format(Options { batch_regions: 2, horizon: 0s })
   save(edit fs, "old", 5)
   fs.sync()
-  fs.remove("old")
   save(edit fs, "new", 3)
+  fs.remove("old")
   Device.fail_after(each(0..16))
   var is_synced = true
   fs.between_matches(1s) catch _ { is_synced = false }
@@ -274,4 +278,14 @@ test "a file that's removed before it's written out is never billed" {
   fs.remove("a")
   fs.sync()
   expect Device.billed_regions() == [0] and fs.blocks_owed == 0 and fs.buffered_bytes == 0
+}
+
+test "a removed file's blocks are reused before another region is billed, with no call to sync" {
+  var fs = FileSystem.format()
+  save(edit fs, "a", 5)
+  fs.sync()
+  billed = Device.billed_regions()
+  fs.remove("a")
+  save(edit fs, "b", 5)
+  expect Device.billed_regions() == billed
 }

@@ -38,7 +38,9 @@ pub type Space {
 
   // The regions that are billed but empty, which are the ones that may be discarded.
   idle: BitSet = BitSet.new(),
+  pub readonly idle_count: Int = 0,
   retired: List<Extent> = [],
+  pub readonly retired_blocks: Int = 0,
   pub readonly live_blocks: Int = 0,
   pub readonly used_regions: Int = 0,
 
@@ -61,6 +63,11 @@ pub fn Space.new(shape: Geometry, is_billed: fn(Int) -> Bool) -> Space {
 
 // The blocks that aren't live, including those that can't be used until a discard has finished.
 pub fn Space.free_blocks(self) -> Int { @shape.block_count() - @live_blocks }
+
+// The free blocks that can be used without being billed for another region.
+pub fn Space.paid_for_blocks(self) -> Int {
+  (@used_regions + @idle_count) * @shape.region_blocks - @live_blocks
+}
 
 // In the order that they would be reused.
 pub fn Space.idle_regions(self) -> List<Size> { @idle.list() }
@@ -124,6 +131,7 @@ pub fn Space.free_retired(edit self) {
 }
 
 fn Space.count_retired(edit self, extent: Extent, sign: Int) {
+  @retired_blocks += sign * extent.size()
   for index in @shape.region_of(extent.first)..=@shape.region_of(extent.end - 1) {
     edit region = @regions[index]
     region.retired += sign * extent.overlap(region.blocks.whole).size()
@@ -154,5 +162,9 @@ fn Space.note_change(edit self, index: Int, added: Int) {
   @used_regions += Int(live > 0) - Int(live - added > 0)
   @used_at_peak = max(@used_at_peak, @used_regions)
   @ranking.set(index, region.rank())
-  if region.state == :billed and live == 0 { @idle.add(index) } else { @idle.remove(index) }
+  if region.state == :billed and live == 0 {
+    @idle_count += Int(@idle.add(index))
+  } else {
+    @idle_count -= Int(@idle.remove(index))
+  }
 }

@@ -85,6 +85,8 @@ test "it agrees with the plain version" (steps: List<Step>) {
     }
 
     expect space.idle_regions() == plain.idle()
+    expect space.paid_for_blocks()
+      == 4 * plain.states.count(state => state == :billed) - plain.is_live.count(flag => flag)
     expect space.free_blocks() == plain.is_live.count(flag => not flag)
     expect space.used_regions == [0, 1, 2, 3, 4].count(index => plain.live_in(index) > 0)
   }
