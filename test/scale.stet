@@ -1,0 +1,101 @@
+// Runs the file system at a large size: half a terabyte of replays in 100,000 files, which are
+// recorded 50 at a time. It prints how long each part takes, and panics at a wrong result.
+
+import thinfs { FileSystem }
+import thinfs/device { Device, DeviceError, DiscardCost, Extent, Geometry }
+
+const shape = Geometry { block_size: 4096, region_blocks: 1024, region_count: 1 << 18 }
+const file_count = 100_000
+const lobbies = 50
+
+// A device that takes no time, so that only the file system is timed. It drops the replays, whose
+// bytes are all 0xff, and stores every other block.
+type SparseDisk { billed: Set<Int> = Set(), blocks: Map<Int, List<u8>> = Map() }
+
+SparseDisk is Device {
+  fn geometry(self) -> Geometry { shape }
+  fn discard_cost(self) -> DiscardCost { DiscardCost {} }
+  fn now(self) -> Duration { 0s }
+  fn is_billed(self, region: Int) -> Bool { @billed.has(region) }
+  fn discards_in_flight(self) -> Size { 0 }
+  fn flush(self) fails DeviceError {}
+  fn wait_for_discard(self) fails DeviceError {}
+
+  fn read(self, first: Int, edit bytes: [u8]) fails DeviceError {
+    if @blocks.get(first) is some(block) {
+      bytes[..4096].copy_from(block)
+    } else {
+      bytes.fill(0xff)
+    }
+  }
+
+  fn write(edit self, first: Int, bytes: [u8]) fails DeviceError {
+    last = first + bytes.size / 4096 - 1
+    for region in shape.region_of(first)..=shape.region_of(last) { @billed.add(region) }
+    if bytes.load_le64(0) == u64.max_value() { return }
+    for block in first..=last { @blocks[block] = bytes[(block - first) * 4096..][..4096] }
+  }
+
+  fn discard(edit self, extents: [Extent]) fails DeviceError {
+    for extent in extents {
+      for region in shape.region_of(extent.first)..shape.region_of(extent.end) {
+        @billed.swap_remove(region)
+      }
+    }
+  }
+}
+
+fn report(what: Str, edit started: MonotonicTime) {
+  now = Clock.monotonic()
+  Console.print("{what}: {(now - started).ms()}ms")
+  started = now
+}
+
+fn record_large_replays(edit fs: FileSystem) {
+  frame = List.filled(1 << 20, u8(0xff))
+  for first in 0..file_count by lobbies {
+    names = List.filled_by(lobbies, lobby => "{first + lobby}.replay")
+    for name in names { fs.create(name) }
+    for _ in 0..5 {
+      for name in names { fs.append(name, frame) }
+    }
+  }
+}
+
+fn record_small_frames(edit fs: FileSystem) {
+  frame = List.filled(256, u8(0xff))
+  names = List.filled_by(lobbies, lobby => "live-{lobby}.replay")
+  for name in names { fs.create(name) }
+  for _ in 0..200_000 {
+    for name in names { fs.append(name, frame) }
+  }
+}
+
+fn main() {
+  var disk = SparseDisk {}, started = Clock.monotonic()
+  with Device = edit disk {
+    var first = FileSystem.format(thinfs.Options { buffer_bytes: 0 })
+    report("format 1 TiB", edit started)
+    record_large_replays(edit first)
+    report("500,000 appends of 1 MiB", edit started)
+    first.sync()
+    report("sync 100,000 files", edit started)
+
+    var fs = FileSystem.mount()
+    report("mount", edit started)
+    if fs.names().size != file_count { panic("the mount lost files") }
+    record_small_frames(edit fs)
+    report("10,000,000 appends of 256 bytes", edit started)
+
+    // Sorted names are in no useful order on the disk, so this frees scattered runs.
+    for name in fs.names() { fs.remove(name) }
+    fs.between_matches(20s)
+    report("remove every file, and take a break", edit started)
+    fs.trim()
+    report("trim", edit started)
+  }
+
+  if disk.billed.keys() != [0] {
+    panic("{disk.billed.size} regions are billed after a full trim")
+  }
+}
