@@ -28,6 +28,8 @@ pub data Extent { first: Int, end: Int }
 
 pub fn Extent.size(self) -> Int { @end - @first }
 
+pub fn Extent.has(self, block: Int) -> Bool { @first <= block < @end }
+
 // The blocks that are in both. Its size is 0 or less if there aren't any.
 pub fn Extent.overlap(self, other: Extent) -> Extent {
   Extent { first: max(@first, other.first), end: min(@end, other.end) }

@@ -14,6 +14,9 @@ import ./core/schedule
 import ./core/volume { Volume }
 import ./device { Device, DeviceError }
 
+// Nothing but a break or a trim sends a discard.
+claim never uses Device.discard except [FileSystem.between_matches, FileSystem.trim]
+
 pub type MountError = bookkeeping.MountError
 pub type Problem = exists(Text) | missing(Text) | full
 

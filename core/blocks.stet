@@ -11,19 +11,38 @@ pub type Blocks { pub readonly whole: Extent, holes: List<Extent>, pub readonly 
     every i in 0..j { @holes[i].end < @holes[j].first }
   }
 
+pub spec fn Blocks.is_live(self, block: Int) -> Bool {
+  @whole.first <= block < @whole.end
+    and every hole in @holes { not (hole.first <= block < hole.end) }
+}
+
 pub fn Blocks.all_free(whole: Extent) -> Blocks {
   require 0 <= whole.first < whole.end
+  claim result.whole == whole and result.is_empty()
 
   Blocks { whole, holes: [whole], live: 0 }
 }
 
 pub fn Blocks.is_full(self) -> Bool { @holes.is_empty() }
-pub fn Blocks.is_empty(self) -> Bool { @holes.size == 1 and @holes[0] == @whole }
+
+pub fn Blocks.is_empty(self) -> Bool {
+  claim if result {
+    every block: Int { not @is_live(block) }
+  }
+
+  @holes.size == 1 and @holes[0] == @whole
+}
 
 // Makes a run of at most `wanted` free blocks live. It uses the last hole, which is the cheapest to
 // remove, and is often the rest of the run that the same file was last given.
 pub fn Blocks.allocate(edit self, wanted: Int) -> Extent {
   require wanted > 0, not @is_full()
+  claim @whole == old @whole and @whole.first <= result.first < result.end <= @whole.end
+  claim result.end - result.first <= wanted
+  claim every block in result.first..result.end { not (old self).is_live(block) }
+  claim every block: Int {
+    @is_live(block) == ((old self).is_live(block) or result.has(block))
+  }
 
   last = @holes.size - 1
   hole = @holes[last]
@@ -36,6 +55,14 @@ pub fn Blocks.allocate(edit self, wanted: Int) -> Extent {
 // Makes exactly these blocks live. It returns false, and changes nothing, unless all were free.
 pub fn Blocks.occupy(edit self, run: Extent) -> Bool {
   require run.first < run.end
+  claim @whole == old @whole
+  claim if result {
+    every block in run.first..run.end { not (old self).is_live(block) }
+  }
+
+  claim every block: Int {
+    @is_live(block) == ((old self).is_live(block) or (result and run.has(block)))
+  }
 
   at = @holes.partition_point(hole => hole.end < run.end)
   if at == @holes.size or @holes[at].first > run.first { return false }
@@ -58,6 +85,10 @@ pub fn Blocks.occupy(edit self, run: Extent) -> Bool {
 // Frees a run of live blocks.
 pub fn Blocks.free(edit self, run: Extent) {
   require @whole.first <= run.first < run.end <= @whole.end
+  claim @whole == old @whole
+  claim every block: Int {
+    @is_live(block) == ((old self).is_live(block) and not run.has(block))
+  }
 
   at = @holes.partition_point(hole => hole.end <= run.first)
   if at < @holes.size and @holes[at].first < run.end { panic("a block was freed twice") }

@@ -6,13 +6,21 @@ import ../device { DiscardCost }
 // size of each.
 pub fn batches_within(time: Duration, regions: Int, largest: Int, cost: DiscardCost) -> List<Int> {
   require largest >= 1
+  claim every size in result { 1 <= size <= largest }
+  claim result.sum() <= max(regions, 0)
+  claim result.is_empty()
+    or result.size * cost.setup.micros() + result.sum() * cost.per_region.micros() <= time.micros()
 
-  var sizes = List<Int>(), time_left = time, regions_left = regions
-  while regions_left > 0 and cost.time_for(1) <= time_left {
+  (setup, per_region) = (cost.setup.micros(), cost.per_region.micros())
+  var sizes = List<Int>(), time_left = time.micros(), regions_left = regions
+  while regions_left > 0 and setup + per_region <= time_left {
+    invariant time_left == time.micros() - sizes.size * setup - sizes.sum() * per_region
+    invariant sizes.is_empty() or time_left >= 0
+
     var size = min(regions_left, largest)
-    if cost.per_region > 0s { size = min(size, (time_left - cost.setup) / cost.per_region) }
+    if per_region > 0 { size = min(size, (time_left - setup) / per_region) }
     sizes.push(size)
-    time_left -= cost.time_for(size)
+    time_left -= setup + size * per_region
     regions_left -= size
   }
 

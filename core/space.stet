@@ -48,6 +48,11 @@ pub type Space {
   pub readonly used_at_start: Int = 0,
   pub readonly used_at_peak: Int = 0,
 }
+  claim @regions.size == @shape.region_count
+  claim every index, region in @regions {
+    region.blocks.whole.first == index * @shape.region_blocks
+      and region.blocks.whole.end == (index + 1) * @shape.region_blocks
+  }
 
 // Starts with no live blocks.
 pub fn Space.new(shape: Geometry, is_billed: fn(Int) -> Bool) -> Space {
@@ -81,6 +86,15 @@ pub fn Space.start_period(edit self) {
 // being discarded.
 pub fn Space.allocate(edit self, wanted: Int) -> Extent? {
   require wanted > 0
+
+  // It never hands out a block that's live, or that's being discarded.
+  claim if result is some(run) {
+    any region in old @regions {
+      region.state != :discarding
+        and region.blocks.whole.first <= run.first < run.end <= region.blocks.whole.end
+        and every block in run.first..run.end { not region.blocks.is_live(block) }
+    }
+  }
 
   index = try @ranking.best()
   edit region = @regions[index]

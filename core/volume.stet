@@ -39,6 +39,22 @@ pub fn Volume.allocate(edit self, blocks: Int) -> List<Extent> {
 
 // Sends one discard for all of these idle regions, with an extent for each run of neighbors.
 pub fn Volume.discard(edit self, regions: [Size]) {
+  spec size = (old self).space.shape.region_blocks
+
+  // Only whole, aligned regions are discarded.
+  claim before Device.discard(sent) {
+    every extent in sent { extent.first % size == 0 and extent.end % size == 0 }
+  }
+
+  // No block that it covers is live.
+  claim before Device.discard(sent) {
+    every extent in sent {
+      every block in extent.first..extent.end {
+        every region in (old self).space.regions { not region.blocks.is_live(block) }
+      }
+    }
+  }
+
   var extents = List<Extent>()
   for index in regions {
     @space.start_discard(index)
