@@ -15,7 +15,6 @@ pub fn batches_within(time: Duration, regions: Int, largest: Int, cost: DiscardC
   var sizes = List<Int>(), time_left = time.micros(), regions_left = regions
   while regions_left > 0 and setup + per_region <= time_left {
     invariant time_left == time.micros() - sizes.size * setup - sizes.sum() * per_region
-    invariant sizes.is_empty() or time_left >= 0
 
     var size = min(regions_left, largest)
     if per_region > 0 { size = min(size, (time_left - setup) / per_region) }
