@@ -1,6 +1,6 @@
 import ./core/helpers { sample, small_disk }
 import ./device { Geometry }
-import ./sim_disk { SimDisk }
+import ./sim_disk { SimDisk, Timing }
 
 // The headers take the first two blocks of region 0.
 with Device = small_disk(32)
@@ -106,6 +106,21 @@ test "a break that's too short sends nothing" {
   var fs = after_a_purge()
   fs.between_matches(each(-1s, 0s, 24ms))
   expect Device.meter.discards == 0
+}
+
+test "the time that a break's sync takes comes out of its gap"
+    with Device = SimDisk.new(
+      Geometry { block_size: 64, region_blocks: 4, region_count: 32 },
+      Timing { per_request: 10ms, per_block: 0s },
+    ) {
+  var fs = after_a_purge()
+  next_match = Device.now() + 80ms
+  fs.between_matches(80ms)
+
+  // The sync makes five requests, which leaves 30ms.
+  expect fs.usage().discarding_regions == 2
+  Device.advance(next_match - Device.now())
+  expect Device.discards_in_flight() == 0
 }
 
 test "a match that starts early writes around the discards, and loses nothing to them" {
@@ -288,4 +303,17 @@ test "a removed file's blocks are reused before another region is billed, with n
   fs.remove("a")
   save(edit fs, "b", 5)
   expect Device.billed_regions() == billed
+}
+
+test "a disk that has grown can be mounted, and its new room used" {
+  var before = FileSystem.format(), image = [u8(0); 8192]
+  save(edit before, "a", 5)
+  before.sync()
+  Device.read(0, edit image)
+  with Device = small_disk(128) {
+    Device.write(0, image)
+    var fs = FileSystem.mount()
+    save(edit fs, "b", 50)
+    expect fs.read("a") == sample(1280, 5) and fs.read("b") == sample(12_800, 50)
+  }
 }

@@ -40,6 +40,7 @@ test "either copy of the header is enough, and the other is repaired" {
   lost = each(0, 1)
   flip(lost, each(0, 16, 39))
   expect load_catalog() == sample(200, 2)
+  Device.cut_power(each(0..6))
   flip(1 - lost, 16)
   expect load_catalog() == sample(200, 2)
 }
@@ -53,5 +54,22 @@ test "damage to both headers is reported" {
 test "damage to a link or to the catalog is reported" {
   save_twice()
   flip(each(5, 6, 7), each(0, 7, 8, 63))
+  expect load_catalog() fails MountError.damaged
+}
+
+test "a failed save, a failed load and then a power cut still leave one whole catalog" {
+  var volume = Volume.open()
+  var books = Bookkeeping.format(edit volume)
+  books.save(edit volume, sample(50, 1))
+  Device.fail_after(each(0..6))
+  expect books.save(edit volume, sample(50, 2)) fails DeviceError { .. }
+  Device.fail_after(each(0..6))
+  _ = load_catalog() catch DeviceError(_) { [] }
+  Device.cut_power(each(0..200))
+  expect [sample(50, 1), sample(50, 2)].has(load_catalog())
+}
+
+test "a header for another size of block is refused" {
+  write_headers(Header { block_size: 128 })
   expect load_catalog() fails MountError.damaged
 }
