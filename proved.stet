@@ -1,4 +1,4 @@
-// This file is only here so that the claim at the top of thinfs.stet covers every public module.
+// This file is only here so that the claims at the top of thinfs.stet cover every public module.
 
 import ./device
 import ./sim_disk

@@ -17,6 +17,9 @@ import ./device { Device, DeviceError }
 // Nothing but a break or a trim sends a discard.
 claim never uses Device.discard except [FileSystem.between_matches, FileSystem.trim]
 
+// Every discard goes through the function that has the claims about what it may cover.
+claim never uses Device.discard except [Volume.discard]
+
 pub type MountError = bookkeeping.MountError
 pub type Problem = exists(Text) | missing(Text) | full
 
