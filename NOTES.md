@@ -18,3 +18,15 @@
 5. I'm not billed for another region while a partly used one has room.
 6. Discards are sent only in a break or a trim, and a break sends only what should end in time.
 7. A power cut loses nothing that I synced.
+
+## Other rules that a user would notice
+- `create` and `append` sync by themselves if that may avoid a full disk or another billed region.
+  So a change can become durable before it's synced.
+- A disk is full a little early. Room is kept for two catalogs, so that files can always be
+  removed, and an append needs room as if each of its blocks were an extent of its own.
+- A write waits for a discard only if no other block is free, though the device may still block it.
+- Any text is a name, even an empty one. There are no folders.
+- The region with the headers is always billed. They take the disk's first two blocks.
+- A mount waits for discards that were left in flight, and starts with no regions to keep back.
+- A disk can be mounted after it has grown, but not with another block size.
+- Damaged bookkeeping fails a mount. The files' own bytes have no checksums.

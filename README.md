@@ -1,2 +1,96 @@
 # thinfs
-A file system that tells thinly provisioned storage which regions are empty. See SPEC.md.
+A file system for thinly provisioned disks, which are billed by the large regions that have been
+written. It's made for a match server's replays: files are appended to, read and removed.
+
+It tracks the live blocks of each region, and puts new ones in the fullest region that has room, so
+that the sparse ones drain. Between matches it tells the disk which regions are empty, in batches
+that should end before the next match. It keeps back those that it's likely to need again soon.
+
+## Using it
+Add it with `stet add PATH/TO/thinfs local/thinfs`, and then:
+
+```stet
+import local/thinfs { FileSystem }
+import local/thinfs/device { Device, Geometry }
+import local/thinfs/sim_disk { SimDisk }
+
+fn main() {
+  // A disk of 1 GiB, which is billed in regions of 4 MiB.
+  var disk = SimDisk.new(Geometry { block_size: 4096, region_blocks: 1024, region_count: 256 })
+  with Device = edit disk {
+    var fs = FileSystem.format()
+    fs.create("final.replay")
+    fs.append("final.replay", List.filled(40 << 20, u8(7)))
+    fs.between_matches(20s)  // The next match starts in 20 seconds.
+    fs.remove("final.replay")
+    fs.trim()
+  }
+
+  Console.print("{disk.billed_count} region is billed")  // 1, for the bookkeeping
+}
+```
+
+demo/main.stet goes a little further. Always call a FileSystem with the device that it was made on.
+
+| Call | What it does |
+|-|-|
+| `FileSystem.format(options)` | Starts an empty file system. |
+| `FileSystem.mount(options)` | Opens one as it was last synced. |
+| `create(name)`, `append(name, bytes)`, `remove(name)` | Change a file. They send no discard. |
+| `read(name, offset, count)`, `size_of(name)`, `names()` | Read. `read(name)` returns the whole file. |
+| `sync()` | Makes every change so far durable, all at once. |
+| `between_matches(gap)` | Syncs, and sends the worthwhile discards that fit in the gap, without waiting. Keep calling it while the server is quiet. |
+| `trim()` | Syncs, discards every empty region, and waits. |
+| `usage()` | Counts the regions that are used, idle, being discarded and released. |
+
+| Option | Default | Meaning |
+|-|-|-|
+| `horizon` | 30m | A break keeps back as many empty regions as the most that the server grew by within this time. 0s keeps none. |
+| `batch_regions` | 16 | The most regions in one discard. Fewer block an early match for less time. |
+| `buffer_bytes` | 4 MiB | How many appended bytes are held in memory, over all the files. |
+
+A call fails with a `Problem` (`exists`, `missing` or `full`), and then no file has changed, or with
+a `DeviceError`. After a change fails with a `DeviceError`, mount the disk again.
+
+`SimDisk` has its own clock (`advance`), a `meter` for the bill and the time blocked, and failures
+on demand (`fail_after`, `cut_power`). For another device, provide the port in device.stet, as
+test/scale.stet does.
+
+## What it saves
+bench/main.stet simulates a day with 1 to 16 matches at a time, on regions of 4 MiB. Build it with
+`stet build bench/main.stet -o tmp/bench`. Each row uses this package's placement.
+
+| Replays are removed | Discards are sent | Mean regions billed | Time blocked | Regions discarded |
+|-|-|-:|-:|-:|
+| as each match ends | never | 21.6 | 0 | 0 |
+| (12.6 regions of data) | by a trim at each removal | 16.8 | 3.1s | 219 |
+| | in breaks, with `horizon: 0s` | 16.7 | 0 | 231 |
+| | **in breaks, by default** | 18.3 | 0 | 20 |
+| within the hour | never | 55.0 | 0 | 0 |
+| (36.4 regions of data) | by a trim at each removal | 42.1 | 1.0s | 56 |
+| | in breaks, with `horizon: 0s` | 43.0 | 0 | 42 |
+| | **in breaks, by default** | 43.0 | 0 | 41 |
+
+On a 1 TiB device that takes no time (test/scale.stet), a small append takes about 35ns. With
+100,000 files and 500 GiB of replays, a sync takes 35ms, a mount 55ms, and the whole run 110 MB of
+memory. Each sync writes the whole catalog, so it isn't for every append. Freeing slows down in a
+region with very many holes: at worst 11us a block, with regions of 1 GiB and no buffer.
+
+## What's proved, and what's tested
+Proved:
+- Only whole, aligned regions are discarded.
+- Nothing but `between_matches` and `trim` sends a discard.
+- Within a region, taking blocks only takes free ones, and taking or freeing changes no others.
+- The batches that are planned for a length of time fit in it, by the device's own estimate.
+  Working out how much of a break is left is only tested.
+
+Checked on every call, with a proof that the check is enough. A failed check is a panic:
+- A discard covers no block that's recorded as live.
+- No block is handed out from a region that's recorded as being discarded.
+
+Only tested, mostly against a plain model through random calls, failures and power cuts:
+- That those records match the files and the device, so that files read back, and no block is
+  written while its discard is in flight.
+- That after a trim, the billed regions are exactly those with live data or bookkeeping.
+- That a power cut loses nothing that was synced.
+- That partly used regions are filled first, and which regions are kept back.
