@@ -317,3 +317,70 @@ test "a disk that has grown can be mounted, and its new room used" {
     expect fs.read("a") == sample(1280, 5) and fs.read("b") == sample(12_800, 50)
   }
 }
+
+test "replays that come and go all day leave no trace, in room or in writes" {
+  var fs = FileSystem.format(Options { buffer_bytes: 1000 })
+  writes_before = Device.meter.writes
+  for round in 0..500 {
+    fs.create("{round}.replay")
+    fs.append("{round}.replay", sample(600))
+    fs.remove("{round}.replay")
+  }
+
+  // Each one fitted in the buffer, and there was never a reason to sync.
+  expect Device.meter.writes == writes_before
+}
+
+test "a disk that has been emptied takes as large a file as a new one" {
+  var fs = FileSystem.format(Options { buffer_bytes: each(0, 300, 2000) })
+  for round in 0..each(0, 200) {
+    for name in ["a", "b"] { fs.create(name) }
+    for name in ["a", "b", "a", "b"] { fs.append(name, sample(100)) }
+    if round % 3 == 0 { fs.sync() }
+    for name in ["a", "b"] { fs.remove(name) }
+  }
+
+  // Of the 128 blocks, the headers take 2, and a catalog of 79 extents would take 24, twice.
+  fs.create("c")
+  expect fs.append("c", sample(79 * 64)) fails Problem.full
+  fs.append("c", sample(78 * 64))
+}
+
+// The file system can't tell whether the device got a discard that failed. If it carried on, it
+// could take an earlier one for finished, and write to its regions.
+test "a failure at any request of a break or a trim stops the file system" {
+  var fs = after_a_purge()
+  fs.sync()
+
+  // There are three discards, and a trim waits for each.
+  (is_trim, requests) = each((false, 3), (true, 6))
+  Device.fail_after(each(0..requests))
+  if is_trim {
+    expect fs.trim() fails DeviceError { .. }
+  } else {
+    expect fs.between_matches(1s) fails DeviceError { .. }
+  }
+
+  Device.recover()
+  expect fs.create("new") fails DeviceError { .. }
+}
+
+test "what a disk already held isn't recent growth, so a mount keeps no regions back" {
+  var before = FileSystem.format()
+  save(edit before, "archive", 10)
+  before.sync()
+
+  var fs = FileSystem.mount()
+  fs.remove("archive")
+  fs.between_matches(1s)
+  Device.advance(1s)
+  expect Device.billed_regions() == [0]
+}
+
+test "the headers aren't recent growth either, so a format keeps no regions back" {
+  Device.write(0, sample(4096))
+  var fs = FileSystem.format()
+  fs.between_matches(1s)
+  Device.advance(1s)
+  expect Device.billed_regions() == [0]
+}

@@ -32,3 +32,19 @@ test "a discard that an earlier user left in flight is waited for" {
   earlier.discard([0, 1])
   expect Volume.open().space.idle_regions() == [2, 3] and Device.discards_in_flight() == 0
 }
+
+test "a region is used again as soon as its discard has finished" {
+  Device.write(0, [u8(1); 64])
+  var volume = Volume.open()
+  volume.discard([0])
+  Device.advance(25ms)
+  expect volume.allocate(1) == [Extent { first: 0, end: 1 }]
+}
+
+test "a write doesn't wait for a running discard, if an earlier one has freed a region" {
+  var volume = idle_volume()
+  volume.discard([0])
+  volume.discard([1, 2, 3])
+  Device.advance(25ms)
+  expect volume.allocate(4) == [Extent { first: 0, end: 4 }] and Device.meter.blocked == 0s
+}
