@@ -5,8 +5,9 @@
 import random { Rng }
 import ../core/helpers { sample }
 import ../device { Device, DeviceError, Geometry }
-import ../sim_disk { SimDisk }
+import ../sim_disk { SimDisk, Timing }
 import ../thinfs { FileSystem, Options, Problem }
+import ./on_disk
 
 type Files = Map<Text, List<u8>>
 
@@ -40,42 +41,60 @@ type Model {
   durable: List<Files> = [Map()],
 }
 
+// Takes a step that wasn't refused.
+fn Model.apply(edit self, step: Step) {
+  match step {
+    :create(name) => @files[name] = []
+    :append(name, bytes) => @files[name].extend(bytes)
+    :remove(name) => _ = @files.swap_remove(name)
+    :sync | :between_matches(_) | :trim => @durable = [@files]
+    :wait(_) => {}
+  }
+}
+
+fn call(edit fs: FileSystem, step: Step) {
+  match step {
+    :create(name) => fs.create(name)
+    :append(name, bytes) => fs.append(name, bytes)
+    :remove(name) => fs.remove(name)
+    :sync => fs.sync()
+    :between_matches(gap) => fs.between_matches(gap)
+    :trim => fs.trim()
+    :wait(_) => {}
+  }
+}
+
 // Takes the step in both. If the device fails, the model is left as it was before the step.
 fn take_step(edit fs: FileSystem, edit model: Model, edit disk: SimDisk, step: Step) {
   if step is not :remove(_) and step is not :wait(_) { model.durable.push(model.files) }
   if step is :wait(span) { disk.advance(span) }
+  deadline = disk.time + if step is :between_matches(gap) { gap } else { 0s }
+  discards_before = disk.meter.discards
+  var refusal: Problem? = none
   with Device = edit disk {
-    match step {
-      :create(name) => {
-        fs.create(name) catch Problem(problem) {
-          expect problem == if model.files.has(name) { :exists(name) } else { :full }
-          return
-        }
+    call(edit fs, step) catch Problem(problem) { refusal = problem }
+  }
 
-        expect not model.files.has(name)
-        model.files[name] = []
-      }
-      :append(name, bytes) => {
-        fs.append(name, bytes) catch Problem(problem) {
-          expect problem == if model.files.has(name) { :full } else { :missing(name) }
-          return
-        }
-
-        model.files[name].extend(bytes)
-      }
-      :remove(name) => if model.files.swap_remove(name) is none {
-        expect fs.remove(name) fails Problem.missing(name)
-      } else {
-        fs.remove(name)
-      }
-      :sync => fs.sync()
-      :between_matches(gap) => fs.between_matches(gap)
-      :trim => fs.trim()
-      :wait(_) => {}
+  match step {
+    :create(name) if model.files.has(name) => expect refusal == Problem.exists(name)
+    :append(name, _) | :remove(name) if not model.files.has(name) => {
+      expect refusal == Problem.missing(name)
+    }
+    :create(name) if refusal == Problem.full => expect_full(model.files, disk, 0, 24 + name.size)
+    :append(name, bytes) if refusal == Problem.full => {
+      size = model.files[name].size
+      expect_full(model.files, disk, (size + bytes.size).ceil_div(64) - size.ceil_div(64), 0)
+    }
+    else => {
+      expect refusal is none
+      model.apply(step)
     }
   }
 
-  if step is :sync | :between_matches(_) | :trim { model.durable = [model.files] }
+  if disk.meter.discards > discards_before and step is not :trim {
+    expect step is :between_matches(_)
+    expect_discards_end_by(deadline, disk)
+  }
 }
 
 // Reads a copy of the disk once its discards have all taken effect. The real one keeps them.
@@ -86,33 +105,33 @@ fn files_in(fs: FileSystem, disk: SimDisk) -> Files {
   with Device = edit later { Map.of(fs.names(), name => (name, fs.read(name))) }
 }
 
-// Finds the regions with live data or bookkeeping from the disk's bytes alone.
-fn regions_in_use(disk: SimDisk) -> List<Int> {
-  var same = copy disk, image = List.filled(disk.shape.block_count() * 64, u8(0))
-  same.recover()
-  with Device = edit same { Device.read(0, edit image) }
+// Expects that there's no room for these blocks and bytes of catalog, by the rule in NOTES.md.
+fn expect_full(files: Files, disk: SimDisk, blocks: Int, catalog_bytes: Int) {
+  // A call syncs before it gives up, so the disk says how large the catalog is.
+  saved = on_disk.last_synced(disk)
+  expect saved.file_sizes == Map.of_pairs(files.map((name, bytes) => (name, bytes.size)))
 
-  var blocks: List<Int> = [0, 1], catalog = List<u8>(), next = number_at(image, 16)
-  size = number_at(image, 24)
-  while catalog.size < size {
-    blocks.push(next)
-    catalog.extend(image[64 * next + 8..64 * next + 64])
-    next = number_at(image, 64 * next)
-  }
-
-  var at = 0
-  while at < size {
-    at += 24 + number_at(catalog, at)
-    for _ in 0..number_at(catalog, at - 8) {
-      for block in number_at(catalog, at)..number_at(catalog, at + 8) { blocks.push(block) }
-      at += 16
-    }
-  }
-
-  Set.of(blocks.map(block => block / disk.shape.region_blocks)).keys().sorted()
+  data_blocks = files.values().sum(bytes => bytes.size.ceil_div(64)) + blocks
+  catalog_blocks = (saved.catalog_size + catalog_bytes + 16 * blocks).ceil_div(56)
+  expect 2 + data_blocks + 2 * catalog_blocks > disk.shape.block_count()
 }
 
-fn number_at(bytes: [u8], at: Int) -> Int { Int(bytes.load_le64(at)) }
+fn expect_discards_end_by(deadline: Duration, disk: SimDisk) {
+  expect disk.time <= deadline
+  var later = copy disk
+  later.advance(deadline - disk.time)
+  with Device = edit later { expect Device.discards_in_flight() == 0 }
+}
+
+// Expects that a file system whose change has failed does nothing more, even on a disk that works.
+fn expect_stopped(edit fs: FileSystem, disk: SimDisk) {
+  var working = copy disk
+  working.recover()
+  with Device = edit working {
+    expect fs.create("another") fails DeviceError { .. }
+    expect fs.sync() fails DeviceError { .. }
+  }
+}
 
 // Mounts the disk after a failure, which may be a power cut. The mount may fail partway too.
 fn restart(edit disk: SimDisk, edit rng: Rng, options: Options) -> FileSystem {
@@ -135,14 +154,16 @@ test "it agrees with a Map, and keeps the rules" (seed: u32) {
     buffer_bytes: [0, 200, 5000][rng.below(3)],
   }
 
-  var disk = SimDisk.new(Geometry { block_size: 64, region_blocks, region_count })
+  // On the slower disk, a sync takes a good part of a break.
+  timing = Timing { per_request: [100us, 4ms][rng.below(2)] }
+  var disk = SimDisk.new(Geometry { block_size: 64, region_blocks, region_count }, timing)
   var fs = with Device = edit disk { FileSystem.format(options) }
   var model = Model {}
   for _ in 0..150 {
     if rng.chance(0.05) { disk.fail_after(rng.below(12)) }
     step = random_step(edit rng)
-    discards_before = disk.meter.discards
     take_step(edit fs, edit model, edit disk, step) catch DeviceError(_) {
+      expect_stopped(edit fs, disk)
       fs = restart(edit disk, edit rng, options)
       model.files = files_in(fs, disk)
       expect model.durable.has(model.files)
@@ -151,8 +172,10 @@ test "it agrees with a Map, and keeps the rules" (seed: u32) {
     }
 
     expect files_in(fs, disk) == model.files
-    expect disk.meter.discards == discards_before or step is :between_matches(_) | :trim
-    if step is :trim { expect disk.billed_regions() == regions_in_use(disk) }
+    if step is :trim {
+      in_use = Set.of(on_disk.last_synced(disk).blocks.map(block => block / region_blocks))
+      expect disk.billed_regions() == in_use.keys().sorted()
+    }
 
     usage = with Device = edit disk { fs.usage() }
     expect usage.released_regions <= region_count - disk.billed_count

@@ -1,0 +1,37 @@
+// Finds what was last synced from a disk's bytes alone, with none of the file system's code. The
+// disk's blocks have to be of 64 bytes.
+
+import ../device { Device }
+import ../sim_disk { SimDisk }
+
+// `blocks` are those of the headers, the catalog and the files.
+pub data Synced { blocks: List<Int>, catalog_size: Int, file_sizes: Map<Text, Int> }
+
+pub fn last_synced(disk: SimDisk) -> Synced {
+  var same = copy disk, image = List.filled(disk.shape.block_count() * 64, u8(0))
+  same.recover()
+  with Device = edit same { Device.read(0, edit image) }
+
+  var blocks: List<Int> = [0, 1], catalog = List<u8>(), next = number_at(image, 16)
+  catalog_size = number_at(image, 24)
+  while catalog.size < catalog_size {
+    blocks.push(next)
+    catalog.extend(image[64 * next + 8..64 * next + 64])
+    next = number_at(image, 64 * next)
+  }
+
+  var file_sizes = Map<Text, Int>(), at = 0
+  while at < catalog_size {
+    name = catalog[at + 8..][..number_at(catalog, at)]
+    at += 24 + name.size
+    file_sizes[name.utf8_lossy()] = number_at(catalog, at - 16)
+    for _ in 0..number_at(catalog, at - 8) {
+      for block in number_at(catalog, at)..number_at(catalog, at + 8) { blocks.push(block) }
+      at += 16
+    }
+  }
+
+  Synced { blocks, catalog_size, file_sizes }
+}
+
+fn number_at(bytes: [u8], at: Int) -> Int { Int(bytes.load_le64(at)) }
