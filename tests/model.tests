@@ -1,6 +1,6 @@
 // Runs random calls, failures and power cuts on the file system and on a plain Map of files, and
 // checks the rules of NOTES.md after each. The disk itself panics at a discard that isn't aligned,
-// and at a write to a block whose discard is in flight.
+// and at a write to a block whose discard is in flight. The watcher checks where new blocks go.
 
 import random { Rng }
 import ../core/helpers { sample }
@@ -8,6 +8,7 @@ import ../device { Device, DeviceError, Geometry }
 import ../sim_disk { SimDisk, Timing }
 import ../thinfs { FileSystem, Options, Problem }
 import ./on_disk
+import ./watcher { Watcher }
 
 type Files = Map<Text, List<u8>>
 
@@ -39,6 +40,7 @@ type Model {
   // What a mount may find: the files at the last sync that's known of, or at any call since that
   // may have synced.
   durable: List<Files> = [Map()],
+  watcher: Watcher,
 }
 
 // Takes a step that wasn't refused.
@@ -68,11 +70,14 @@ fn call(edit fs: FileSystem, step: Step) {
 fn take_step(edit fs: FileSystem, edit model: Model, edit disk: SimDisk, step: Step) {
   if step is not :remove(_) and step is not :wait(_) { model.durable.push(model.files) }
   if step is :wait(span) { disk.advance(span) }
+  if step is :remove(name) and model.files.has(name) { model.watcher.note_removal(name, fs, disk) }
   deadline = disk.time + if step is :between_matches(gap) { gap } else { 0s }
   discards_before = disk.meter.discards
   var refusal: Problem? = none
   with Device = edit disk {
-    call(edit fs, step) catch Problem(problem) { refusal = problem }
+    with Device = edit model.watcher {
+      call(edit fs, step) catch Problem(problem) { refusal = problem }
+    }
   }
 
   match step {
@@ -108,7 +113,7 @@ fn files_in(fs: FileSystem, disk: SimDisk) -> Files {
 // Expects that there's no room for these blocks and bytes of catalog, by the rule in NOTES.md.
 fn expect_full(files: Files, disk: SimDisk, blocks: Int, catalog_bytes: Int) {
   // A call syncs before it gives up, so the disk says how large the catalog is.
-  saved = on_disk.last_synced(disk)
+  saved = on_disk.last_synced(on_disk.image_of(disk))
   expect saved.file_sizes == Map.of_pairs(files.map((name, bytes) => (name, bytes.size)))
 
   data_blocks = files.values().sum(bytes => bytes.size.ceil_div(64)) + blocks
@@ -158,26 +163,26 @@ test "it agrees with a Map, and keeps the rules" (seed: u32) {
   timing = Timing { per_request: [100us, 4ms][rng.below(2)] }
   var disk = SimDisk.new(Geometry { block_size: 64, region_blocks, region_count }, timing)
   var fs = with Device = edit disk { FileSystem.format(options) }
-  var model = Model {}
+  var model = Model { watcher: Watcher.new(disk) }
   for _ in 0..150 {
     if rng.chance(0.05) { disk.fail_after(rng.below(12)) }
     step = random_step(edit rng)
     take_step(edit fs, edit model, edit disk, step) catch DeviceError(_) {
       expect_stopped(edit fs, disk)
       fs = restart(edit disk, edit rng, options)
-      model.files = files_in(fs, disk)
-      expect model.durable.has(model.files)
-      model.durable = [model.files]
+      files = files_in(fs, disk)
+      expect model.durable.has(files)
+      model = Model { files, durable: [files], watcher: Watcher.new(disk) }
       continue
     }
 
     expect files_in(fs, disk) == model.files
+    usage = with Device = edit disk { fs.usage() }
+    expect usage == model.watcher.usage(disk)
     if step is :trim {
-      in_use = Set.of(on_disk.last_synced(disk).blocks.map(block => block / region_blocks))
+      saved = on_disk.last_synced(on_disk.image_of(disk))
+      in_use = Set.of(saved.blocks.map(block => block / region_blocks))
       expect disk.billed_regions() == in_use.keys().sorted()
     }
-
-    usage = with Device = edit disk { fs.usage() }
-    expect usage.released_regions <= region_count - disk.billed_count
   }
 }

@@ -7,11 +7,14 @@ import ../sim_disk { SimDisk }
 // `blocks` are those of the headers, the catalog and the files.
 pub data Synced { blocks: List<Int>, catalog_size: Int, file_sizes: Map<Text, Int> }
 
-pub fn last_synced(disk: SimDisk) -> Synced {
+pub fn image_of(disk: SimDisk) -> List<u8> {
   var same = copy disk, image = List.filled(disk.shape.block_count() * 64, u8(0))
   same.recover()
   with Device = edit same { Device.read(0, edit image) }
+  image
+}
 
+pub fn last_synced(image: [u8]) -> Synced {
   var blocks: List<Int> = [0, 1], catalog = List<u8>(), next = number_at(image, 16)
   catalog_size = number_at(image, 24)
   while catalog.size < catalog_size {

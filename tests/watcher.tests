@@ -1,0 +1,113 @@
+// Stands between the file system and the disk, and checks where each new block goes. It works out
+// which blocks are live from the requests alone.
+
+import ../device { Device, DeviceError, Extent }
+import ../sim_disk { SimDisk }
+import ../thinfs { FileSystem, Usage }
+import ./on_disk
+
+pub type Watcher {
+  image: List<u8>,
+  live: Set<Int> = Set(),
+  saved_files: Set<Text> = Set(),
+
+  // Discarded since they were last written. One that's still billed has its discard in flight.
+  discarded: Set<Int> = Set(),
+}
+
+// For a disk that has just been formatted or mounted.
+pub fn Watcher.new(disk: SimDisk) -> Watcher {
+  var watcher = Watcher { image: on_disk.image_of(disk) }
+  watcher.note_sync()
+  watcher
+}
+
+// A sync frees all that it didn't save.
+fn Watcher.note_sync(edit self) {
+  synced = on_disk.last_synced(@image)
+  @live = Set.of(synced.blocks)
+  @saved_files = Set.of(synced.file_sizes.keys())
+}
+
+// Call this just before a file is removed. Its blocks are freed at once, unless a sync has saved
+// it.
+pub fn Watcher.note_removal(edit self, name: Str, fs: FileSystem, disk: SimDisk) {
+  if @saved_files.swap_remove(name) { return }
+
+  var same = copy disk, reads = ReadLog {}
+  same.recover()
+  with Device = edit same {
+    with Device = edit reads { _ = fs.read(name) }
+  }
+
+  @live = @live.difference(reads.blocks)
+}
+
+type ReadLog { blocks: Set<Int> = Set() }
+
+ReadLog is Device {
+  forward geometry, discard_cost, now, is_billed, write, flush
+  forward discard, discards_in_flight, wait_for_discard
+
+  fn read(edit self, first: Int, edit bytes: [u8]) fails DeviceError {
+    for block in first..first + bytes.size / 64 { @blocks.add(block) }
+    Device.read(first, edit bytes)
+  }
+}
+
+// What `FileSystem.usage` should say.
+pub fn Watcher.usage(self, disk: SimDisk) -> Usage {
+  used = Set.of(@live.map(block => block / disk.shape.region_blocks))
+  empty = disk.billed_regions().filter(region => not used.has(region))
+  Usage {
+    used_regions: used.size,
+    idle_regions: empty.count(region => not @discarded.has(region)),
+    discarding_regions: empty.count(region => @discarded.has(region)),
+    released_regions: disk.shape.region_count - disk.billed_count,
+    live_blocks: @live.size,
+  }
+}
+
+// Partly used regions are filled first, then the empty ones that are billed, and then the rest.
+fn Watcher.check_placement(self, block: Int) {
+  shape = Device.geometry()
+  var live_in = List.filled(shape.region_count, 0)
+  for other in @live { live_in[other / shape.region_blocks] += 1 }
+  chosen = block / shape.region_blocks
+  if live_in[chosen] > 0 { return }
+
+  expect live_in.all(live => live == 0 or live == shape.region_blocks)
+  if Device.is_billed(chosen) { return }
+  for region, live in live_in {
+    expect live > 0 or not Device.is_billed(region) or @discarded.has(region)
+  }
+}
+
+pub Watcher is Device {
+  forward geometry, discard_cost, now, is_billed, read, flush, discards_in_flight, wait_for_discard
+
+  fn write(edit self, first: Int, bytes: [u8]) fails DeviceError {
+    for block in first..first + bytes.size / 64 {
+      @check_placement(block)
+      @live.add(block)
+      @discarded.swap_remove(block / Device.geometry().region_blocks)
+    }
+
+    Device.write(first, bytes)
+    @image[first * 64..first * 64 + bytes.size].copy_from(bytes)
+
+    // The second header ends a sync.
+    if first == 1 { @note_sync() }
+  }
+
+  fn discard(edit self, extents: [Extent]) fails DeviceError {
+    for extent in extents {
+      for block in extent.first..extent.end {
+        expect not @live.has(block)
+        @discarded.add(block / Device.geometry().region_blocks)
+      }
+    }
+
+    Device.discard(extents)
+  }
+}
