@@ -46,8 +46,12 @@ demo/main.stet goes a little further. Always call a FileSystem with the device t
 | Option | Default | Meaning |
 |-|-|-|
 | `horizon` | 30m | A break keeps back as many empty regions as the most that the server grew by within this time. 0s keeps none. |
-| `batch_regions` | 16 | The most regions in one discard. Fewer block an early match for less time. |
+| `batch_regions` | 16 | The most regions in one discard. If a match starts early, fewer shorten its longest wait, but block it for longer in all. |
 | `buffer_bytes` | 4 MiB | How many appended bytes are held in memory, over all the files. |
+
+Say that a break sends 152 regions, and a match starts at once and writes every millisecond. With
+batches of 16 it's blocked for 0.95s in all, and at most 100ms at a time. With batches of 1, that's
+3.6s and 25ms, since every discard pays for its own setup.
 
 A call fails with a `Problem` (`exists`, `missing` or `full`), and then no file has changed, or with
 a `DeviceError`. After a change fails with a `DeviceError`, mount the disk again.

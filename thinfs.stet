@@ -36,8 +36,8 @@ Problem is Shown {
 pub type BatchSize = Int where it >= 1
 
 pub data Options {
-  // The most regions in one discard. A larger batch pays for fewer setups, but blocks a match for
-  // longer if the match starts early.
+  // The most regions in one discard. Larger batches pay for fewer setups, so a match that starts
+  // early is blocked for less time in all, but for longer at a stretch.
   batch_regions: BatchSize = 16,
 
   // A break keeps back as many empty regions as the server grew by, at most, within this time,

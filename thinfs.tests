@@ -384,3 +384,25 @@ test "the headers aren't recent growth either, so a format keeps no regions back
   Device.advance(1s)
   expect Device.billed_regions() == [0]
 }
+
+// Each write waits for the discard that's running, and each discard pays for its own setup.
+test "smaller batches shorten an early match's longest wait, but block it for longer in all"
+    with Device = small_disk(512) {
+  (batch_regions, longest_wait, all_waits) = each((16, 100ms, 951ms), (1, 25ms, 3649ms))
+  var fs = FileSystem.format(Options { batch_regions, horizon: 0s, buffer_bytes: 0 })
+  save(edit fs, "old", 152)
+  fs.remove("old")
+  fs.between_matches(20s)
+  expect fs.usage().discarding_regions == 152
+
+  fs.create("early")
+  var waits = List<Duration>()
+  while Device.discards_in_flight() > 0 {
+    started = Device.now()
+    fs.append("early", sample(64))
+    waits.push(Device.now() - started)
+    Device.advance(1ms)
+  }
+
+  expect waits.max() == longest_wait and Device.meter.blocked == all_waits
+}
