@@ -275,7 +275,7 @@ pub fn FileSystem.trim(edit self) fails DeviceError uses Device {
 
 pub fn FileSystem.usage(self) -> Usage uses Device {
   space = @volume.space
-  idle_regions = space.idle_count
+  idle_regions = space.idle_count()
   discarding_regions = @volume.unfinished().sum()
   Usage {
     used_regions: space.used_regions,

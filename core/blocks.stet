@@ -23,13 +23,17 @@ pub fn Blocks.all_free(whole: Extent) -> Blocks {
   Blocks { whole, holes: [whole], live: 0 }
 }
 
-pub fn Blocks.is_full(self) -> Bool { @holes.is_empty() }
+pub fn Blocks.is_full(self) -> Bool {
+  claim result == every block in @whole.first..@whole.end { @is_live(block) }
+
+  prove @holes.is_empty() or not @is_live(@holes[0].first)
+  @holes.is_empty()
+}
 
 pub fn Blocks.is_empty(self) -> Bool {
-  claim if result {
-    every block: Int { not @is_live(block) }
-  }
+  claim result == every block in @whole.first..@whole.end { not @is_live(block) }
 
+  prove @is_live(@whole.first) or @holes[0] == @whole or @is_live(@holes[0].end)
   @holes.size == 1 and @holes[0] == @whole
 }
 

@@ -27,18 +27,57 @@ fn Region.rank(self) -> u32 {
     :released => 1
     :billed if @blocks.is_full() => 0
     :billed if @blocks.is_empty() => 2
-    :billed => u32(3 + @blocks.live - @retired)
+    :billed => 3 + u32(@blocks.live - @retired)
+  }
+}
+
+// Whether it has room that costs nothing more to use.
+spec fn Region.has_paid_room(self) -> Bool { @state == :billed and not @blocks.is_full() }
+
+spec fn Region.is_partly_used(self) -> Bool { @has_paid_room() and not @blocks.is_empty() }
+
+pub fn Region.is_idle(self) -> Bool { @state == :billed and @blocks.is_empty() }
+
+// Finds the region to use next, and those to discard, without a search of them all.
+type Finder {
+  ranking: Ranking,
+
+  // The regions that are billed but empty, which are the ones that may be discarded.
+  idle: BitSet = BitSet.new(),
+  idle_count: Int = 0,
+}
+
+spec fn Finder.is_current(self, index: Int, region: Region) -> Bool {
+  rank = @ranking.rank_of(index)
+  @idle.has(index) == region.is_idle()
+    and (rank >= 3) == region.is_partly_used()
+    and (rank == 2) == region.is_idle()
+    and (rank == 1) == (region.state == :released)
+}
+
+spec fn Finder.agrees_at(self, other: Finder, index: Int) -> Bool {
+  @ranking.rank_of(index) == other.ranking.rank_of(index)
+    and @idle.has(index) == other.idle.has(index)
+}
+
+// Call this after any change to a region.
+fn Finder.update(edit self, index: Int, region: Region) {
+  proved require 0 <= index < @ranking.capacity()
+  claim @ranking.capacity() == (old self).ranking.capacity() and @is_current(index, region)
+  claim every other: Int { other == index or @agrees_at(old self, other) }
+
+  @ranking.set(index, region.rank())
+  if region.is_idle() {
+    @idle_count += Int(@idle.add(index))
+  } else {
+    @idle_count -= Int(@idle.remove(index))
   }
 }
 
 pub type Space {
   pub readonly shape: Geometry,
   pub readonly regions: List<Region>,
-  ranking: Ranking,
-
-  // The regions that are billed but empty, which are the ones that may be discarded.
-  idle: BitSet = BitSet.new(),
-  pub readonly idle_count: Int = 0,
+  finder: Finder,
   retired: List<Extent> = [],
   pub readonly retired_blocks: Int = 0,
   pub readonly live_blocks: Int = 0,
@@ -53,6 +92,13 @@ pub type Space {
     region.blocks.whole.first == index * @shape.region_blocks
       and region.blocks.whole.end == (index + 1) * @shape.region_blocks
   }
+  // The finder knows of every region as it is now, and of no others.
+  claim @finder.ranking.capacity() >= @regions.size
+  claim every index, region in @regions { @finder.is_current(index, region) }
+  claim every index: Int {
+    0 <= index < @regions.size
+      or (@finder.ranking.rank_of(index) == 0 and not @finder.idle.has(index))
+  }
 
 // Starts with no live blocks.
 pub fn Space.new(shape: Geometry, is_billed: fn(Int) -> Bool) -> Space {
@@ -61,21 +107,39 @@ pub fn Space.new(shape: Geometry, is_billed: fn(Int) -> Bool) -> Space {
     blocks: Blocks.all_free(shape.extent_of(index)),
   })
 
-  var space = Space { shape, regions, ranking: Ranking.new(shape.region_count) }
-  for index in 0..shape.region_count { space.note_change(index, 0) }
-  space
+  var finder = Finder { ranking: Ranking.new(shape.region_count) }
+  for index, region in regions {
+    invariant finder.ranking.capacity() >= regions.size
+    invariant every done in 0..index { finder.is_current(done, regions[done]) }
+    invariant every other: Int {
+      0 <= other < index or (finder.ranking.rank_of(other) == 0 and not finder.idle.has(other))
+    }
+
+    finder.update(index, region)
+  }
+
+  Space { shape, regions, finder }
 }
+
+pub fn Space.idle_count(self) -> Int { @finder.idle_count }
 
 // The blocks that aren't live, including those that can't be used until a discard has finished.
 pub fn Space.free_blocks(self) -> Int { @shape.block_count() - @live_blocks }
 
 // The free blocks that can be used without being billed for another region.
 pub fn Space.paid_for_blocks(self) -> Int {
-  (@used_regions + @idle_count) * @shape.region_blocks - @live_blocks
+  (@used_regions + @idle_count()) * @shape.region_blocks - @live_blocks
 }
 
 // In the order that they would be reused.
-pub fn Space.idle_regions(self) -> List<Size> { @idle.list() }
+pub fn Space.idle_regions(self) -> List<Size> {
+  claim every index in result { index < @regions.size and @regions[index].is_idle() }
+  claim every index, region in @regions {
+    if region.is_idle() { result.has(index) }
+  }
+
+  @finder.idle.list()
+}
 
 pub fn Space.start_period(edit self) {
   @used_at_start = @used_regions
@@ -96,13 +160,28 @@ pub fn Space.allocate(edit self, wanted: Int) -> Extent? {
     }
   }
 
-  index = try @ranking.best()
-  edit region = @regions[index]
-  if region.state == :discarding { panic("a region was chosen while it was being discarded") }
+  claim (result is none)
+    == every region in old @regions { region.state == :discarding or region.blocks.is_full() }
 
+  // No region is started while a partly used one has room, or billed while a billed one has room.
+  claim every index, region in old @regions {
+    if region.blocks.is_empty() and not @regions[index].blocks.is_empty() {
+      every other in old @regions { not other.is_partly_used() }
+    }
+  }
+
+  claim every index, region in old @regions {
+    if region.state != @regions[index].state {
+      every other in old @regions { not other.has_paid_room() }
+    }
+  }
+
+  index = try @finder.ranking.best()
+  edit region = @regions[index]
   region.state = :billed
   run = region.blocks.allocate(wanted)
-  @note_change(index, run.size())
+  @finder.update(index, region)
+  @count_live(index, run.size())
   run
 }
 
@@ -115,8 +194,10 @@ pub fn Space.occupy(edit self, extent: Extent) -> Bool {
     run = extent.overlap(region.blocks.whole)
     if region.state == :discarding { return false }
     region.state = :billed
-    if not region.blocks.occupy(run) { return false }
-    @note_change(index, run.size())
+    was_free = region.blocks.occupy(run)
+    @finder.update(index, region)
+    if not was_free { return false }
+    @count_live(index, run.size())
   }
 
   true
@@ -127,7 +208,8 @@ pub fn Space.free(edit self, extent: Extent) {
     edit region = @regions[index]
     run = extent.overlap(region.blocks.whole)
     region.blocks.free(run)
-    @note_change(index, -run.size())
+    @finder.update(index, region)
+    @count_live(index, -run.size())
   }
 }
 
@@ -149,36 +231,29 @@ fn Space.count_retired(edit self, extent: Extent, sign: Int) {
   for index in @shape.region_of(extent.first)..=@shape.region_of(extent.end - 1) {
     edit region = @regions[index]
     region.retired += sign * extent.overlap(region.blocks.whole).size()
-    @note_change(index, 0)
+    @finder.update(index, region)
   }
 }
 
 // Keeps an idle region from being used, until `finish_discard`.
 pub fn Space.start_discard(edit self, index: Int) {
-  require @regions[index].state == :billed and @regions[index].blocks.is_empty()
+  require @regions[index].is_idle()
 
   @regions[index].state = :discarding
-  @note_change(index, 0)
+  @finder.update(index, @regions[index])
 }
 
 pub fn Space.finish_discard(edit self, index: Int) {
   require @regions[index].state == :discarding
 
   @regions[index].state = :released
-  @note_change(index, 0)
+  @finder.update(index, @regions[index])
 }
 
-// Updates the totals and the indexes, after a region has gained `added` live blocks.
-fn Space.note_change(edit self, index: Int, added: Int) {
-  region = @regions[index]
-  live = region.blocks.live
+// Updates the totals, after a region has gained `added` live blocks.
+fn Space.count_live(edit self, index: Int, added: Int) {
+  live = @regions[index].blocks.live
   @live_blocks += added
   @used_regions += Int(live > 0) - Int(live - added > 0)
   @used_at_peak = max(@used_at_peak, @used_regions)
-  @ranking.set(index, region.rank())
-  if region.state == :billed and live == 0 {
-    @idle_count += Int(@idle.add(index))
-  } else {
-    @idle_count -= Int(@idle.remove(index))
-  }
 }
