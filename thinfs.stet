@@ -89,7 +89,7 @@ pub fn FileSystem.format(options: Options = Options {}) -> FileSystem fails Prob
 
   var volume = Volume.open()
   books = Bookkeeping.format(edit volume)
-  volume.space.start_period()
+  volume.start_period()
   FileSystem { options, volume, books }
 }
 
@@ -102,11 +102,11 @@ pub fn FileSystem.mount(options: Options = Options {}) -> FileSystem fails Mount
   files = catalog.decode(saved, volume.space.shape.block_size) else fail MountError.damaged
   for _, file in files {
     for piece in file.pieces {
-      if not volume.space.occupy(piece.extent) { fail MountError.damaged }
+      if not volume.occupy(piece.extent) { fail MountError.damaged }
     }
   }
 
-  volume.space.start_period()
+  volume.start_period()
   fs = FileSystem { options, volume, books, files, catalog_size: saved.size }
   if fs.blocks_needed(0, 0) > fs.volume.space.free_blocks() { fail MountError.damaged }
   fs
@@ -204,14 +204,13 @@ pub fn FileSystem.read(self, name: Str, offset: Size = 0, count: Size? = none) -
 pub fn FileSystem.remove(edit self, name: Str) fails Problem | DeviceError {
   @check_running()
   file = @files.swap_remove(name) else fail Problem.missing(name)
-  edit space = @volume.space
   for piece in file.pieces {
-    if file.is_saved { space.retire(piece.extent) } else { space.free(piece.extent) }
+    if file.is_saved { @volume.retire(piece.extent) } else { @volume.free(piece.extent) }
   }
 
   @buffered_files.swap_remove(name)
   @buffered_bytes -= file.buffer.size
-  @blocks_owed -= file.blocks_owed(space.shape.block_size)
+  @blocks_owed -= file.blocks_owed(@volume.space.shape.block_size)
   @catalog_size -= catalog.entry_size(name, file.pieces.size)
   @has_changed = true
 }
@@ -252,10 +251,10 @@ pub fn FileSystem.between_matches(edit self, gap: Duration) fails DeviceError us
 
 // Ends the period since the last break, and returns how many idle regions to keep.
 fn FileSystem.update_forecast(edit self) -> Int {
-  edit space = @volume.space
+  space = @volume.space
   period = Period { ended: Device.now(), start: space.used_at_start, peak: space.used_at_peak }
   @forecast.record(period, @options.horizon)
-  space.start_period()
+  @volume.start_period()
   @forecast.regions_needed()
 }
 

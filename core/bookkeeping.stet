@@ -46,7 +46,7 @@ pub fn Bookkeeping.has_region_to_itself(self, space: Space) -> Bool {
 
 // Saves an empty catalog on a volume that has just been opened, and has room for the headers.
 pub fn Bookkeeping.format(edit volume: Volume) -> Bookkeeping {
-  if not volume.space.occupy(header_blocks) { panic("the headers' blocks aren't free") }
+  if not volume.occupy(header_blocks) { panic("the headers' blocks aren't free") }
   write_headers(Header { block_size: volume.space.shape.block_size })
   Bookkeeping {}
 }
@@ -55,7 +55,7 @@ pub fn Bookkeeping.format(edit volume: Volume) -> Bookkeeping {
 // blocks. The volume has to have room for the new catalog, since the old one is among those.
 pub fn Bookkeeping.save(edit self, edit volume: Volume, catalog: [u8]) {
   block_size = volume.space.shape.block_size
-  for extent in @extents { volume.space.retire(extent) }
+  for extent in @extents { volume.retire(extent) }
   @block_count = blocks_for(catalog.size, block_size)
   extents = volume.allocate(@block_count)
   var rest = catalog
@@ -80,13 +80,13 @@ pub fn Bookkeeping.save(edit self, edit volume: Volume, catalog: [u8]) {
   })
 
   @extents = extents
-  volume.space.free_retired()
+  volume.free_retired()
 }
 
 // Reads the catalog from a volume that has just been opened, and makes its blocks live.
 pub fn Bookkeeping.load(edit volume: Volume) -> (Bookkeeping, List<u8>) {
   block_size = volume.space.shape.block_size
-  if not volume.space.occupy(header_blocks) { fail MountError.not_formatted }
+  if not volume.occupy(header_blocks) { fail MountError.not_formatted }
 
   // An earlier user may have left a header that isn't durable. Nothing may be freed on its word
   // while a power cut could still bring back the one before.
@@ -102,7 +102,7 @@ pub fn Bookkeeping.load(edit volume: Volume) -> (Bookkeeping, List<u8>) {
     // This also ends a chain that loops, since no block can be made live twice.
     if next >= volume.space.shape.block_count() { fail MountError.damaged }
     extent = Extent { first: next, end: next + 1 }
-    if not volume.space.occupy(extent) { fail MountError.damaged }
+    if not volume.occupy(extent) { fail MountError.damaged }
     extents.push(extent)
     block = read_block(next, block_size)
     catalog.extend(block[link_size..].first_items(header.catalog_size - catalog.size))

@@ -25,7 +25,7 @@ fn flip(block: Int, at: Int) {
 test "a catalog of any size reads back, even from scattered blocks" {
   var volume = Volume.open()
   var books = Bookkeeping.format(edit volume)
-  expect volume.space.occupy(Extent { first: 3, end: 4 })
+  expect volume.occupy(Extent { first: 3, end: 4 })
   catalog = sample(each(0, 1, 56, 57, 1000))
   books.save(edit volume, catalog)
   expect load_catalog() == catalog

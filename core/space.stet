@@ -99,9 +99,19 @@ pub type Space {
     0 <= index < @regions.size
       or (@finder.ranking.rank_of(index) == 0 and not @finder.idle.has(index))
   }
+  claim every method { @shape == old @shape }
+  claim every method except [start_discard, finish_discard] {
+    every index: Int { @is_discarding(index) == (old self).is_discarding(index) }
+  }
+
+pub spec fn Space.is_discarding(self, index: Int) -> Bool {
+  0 <= index < @regions.size and @regions[index].state == :discarding
+}
 
 // Starts with no live blocks.
 pub fn Space.new(shape: Geometry, is_billed: fn(Int) -> Bool) -> Space {
+  claim every index: Int { not result.is_discarding(index) }
+
   regions = List.filled_by(shape.region_count, index => Region {
     state: if is_billed(index) { :billed } else { :released },
     blocks: Blocks.all_free(shape.extent_of(index)),
@@ -238,6 +248,9 @@ fn Space.count_retired(edit self, extent: Extent, sign: Int) {
 // Keeps an idle region from being used, until `finish_discard`.
 pub fn Space.start_discard(edit self, index: Int) {
   require @regions[index].is_idle()
+  claim every other: Int {
+    @is_discarding(other) == (other == index or (old self).is_discarding(other))
+  }
 
   @regions[index].state = :discarding
   @finder.update(index, @regions[index])
@@ -245,6 +258,9 @@ pub fn Space.start_discard(edit self, index: Int) {
 
 pub fn Space.finish_discard(edit self, index: Int) {
   require @regions[index].state == :discarding
+  claim every other: Int {
+    @is_discarding(other) == (other != index and (old self).is_discarding(other))
+  }
 
   @regions[index].state = :released
   @finder.update(index, @regions[index])

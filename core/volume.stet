@@ -4,14 +4,57 @@ import ../device { Device, DeviceError, Extent, Geometry }
 import ./space { Space }
 
 pub type Volume {
-  pub space: Space,
+  pub readonly space: Space,
 
   // The regions of each discard that isn't known to have finished, oldest first.
   in_flight: Deque<List<Size>> = Deque(),
 }
+  // A region is held back for exactly as long as its discard is listed, and it's in only one.
+  claim every index: Int { @space.is_discarding(index) == @is_in_flight(index) }
+  claim are_apart(@in_flight.items())
+  // Discards finish in order. So only the oldest are taken off the list, and never so many that
+  // it's shorter than the device has said that its queue is.
+  claim every method except [discard] {
+    Device.discard never called
+      and @in_flight.size <= old @in_flight.size
+      and @in_flight.items() == (old @in_flight).items()[old @in_flight.size - @in_flight.size..]
+  }
+  claim every pub method except [discard] {
+    @in_flight.size == old @in_flight.size
+      or any Device.discards_in_flight() returned queued { queued <= @in_flight.size }
+  }
+  claim every method { @space.shape == old @space.shape }
+
+pub spec fn Volume.is_in_flight(self, index: Int) -> Bool { is_listed(@in_flight.items(), index) }
+
+spec fn is_listed(discards: [List<Size>], index: Int) -> Bool {
+  any regions in discards { has_region(regions, index) }
+}
+
+spec fn are_apart(discards: [List<Size>]) -> Bool {
+  every later in 0..discards.size {
+    every earlier in 0..later {
+      every index in discards[earlier] { not has_region(discards[later], index) }
+    }
+  }
+}
+
+proof fn leaves_with_the_oldest(discards: [List<Size>], index: Int) {
+  require discards.size > 0 and are_apart(discards)
+  claim is_listed(discards[1..], index)
+    == (is_listed(discards, index) and not has_region(discards[0], index))
+}
+
+spec fn has_region(regions: [Size], index: Int) -> Bool {
+  any listed in regions { listed == index }
+}
 
 // Starts with no live blocks.
 pub fn Volume.open() -> Volume {
+  claim if succeeds {
+    any Device.discards_in_flight() returned queued { Device.wait_for_discard.calls.size == queued }
+  }
+
   // An earlier user of the device may have left some, and there's no telling what they cover.
   for _ in 0..Device.discards_in_flight() { Device.wait_for_discard() }
   Volume { space: Space.new(Device.geometry(), index => Device.is_billed(index)) }
@@ -37,6 +80,13 @@ pub fn Volume.allocate(edit self, blocks: Int) -> List<Extent> {
   runs
 }
 
+// These pass a change on to the space. It isn't lent out, or a caller could end a discard early.
+pub fn Volume.occupy(edit self, extent: Extent) -> Bool { @space.occupy(extent) }
+pub fn Volume.free(edit self, extent: Extent) { @space.free(extent) }
+pub fn Volume.retire(edit self, extent: Extent) { @space.retire(extent) }
+pub fn Volume.free_retired(edit self) { @space.free_retired() }
+pub fn Volume.start_period(edit self) { @space.start_period() }
+
 // Sends one discard for all of these idle regions, with an extent for each run of neighbors.
 pub fn Volume.discard(edit self, regions: [Size]) {
   spec size = (old self).space.shape.region_blocks
@@ -55,8 +105,31 @@ pub fn Volume.discard(edit self, regions: [Size]) {
     }
   }
 
+  // The device gets one discard, of just the regions that are listed for it.
+  claim @in_flight.items() == (old @in_flight).items() + [regions]
+  claim Device.discard.calls.size == 1
+  claim before Device.discard(sent) {
+    every block: Int {
+      covers(sent, block) == any index in regions { index * size <= block < (index + 1) * size }
+    }
+  }
+
   var extents = List<Extent>()
-  for index in regions {
+  for at, index in regions {
+    invariant @space.shape == old @space.shape
+    invariant every other: Int {
+      @space.is_discarding(other)
+        == ((old self).space.is_discarding(other) or has_region(regions[..at], other))
+    }
+
+    invariant every done in regions[..at] { not (old self).space.is_discarding(done) }
+    invariant every block: Int {
+      covers(extents, block)
+        == any done in regions[..at] { done * size <= block < (done + 1) * size }
+    }
+
+    invariant every extent in extents { extent.first < extent.end }
+
     @space.start_discard(index)
     add_joined(edit extents, @space.shape.extent_of(index))
   }
@@ -76,8 +149,28 @@ pub fn Volume.collect_finished(edit self) {
   if @in_flight.is_empty() { return }
 
   unfinished = Device.discards_in_flight()
-  while @in_flight.size > unfinished and @in_flight.pop_front() is some(regions) {
-    for index in regions { @space.finish_discard(index) }
+  while @in_flight.size > unfinished { @finish_oldest() }
+}
+
+fn Volume.finish_oldest(edit self) {
+  require not @in_flight.is_empty()
+  claim @in_flight.items() == (old @in_flight).items()[1..]
+
+  spec listed = @in_flight.items()
+  prove every index: Int {
+    is_listed(listed[1..], index) == (is_listed(listed, index) and not has_region(listed[0], index))
+  } by {
+    leaves_with_the_oldest(listed, index)
+  }
+
+  regions = @in_flight.remove(0)
+  for at, index in regions {
+    invariant every other: Int {
+      @space.is_discarding(other)
+        == ((old self).space.is_discarding(other) and not has_region(regions[..at], other))
+    }
+
+    @space.finish_discard(index)
   }
 }
 
@@ -86,7 +179,17 @@ pub fn Volume.wait_for_discards(edit self) {
   @collect_finished()
 }
 
+spec fn covers(extents: [Extent], block: Int) -> Bool {
+  any extent in extents { extent.has(block) }
+}
+
 fn add_joined(edit extents: List<Extent>, extent: Extent) {
+  proved require extent.first < extent.end and every other in extents { other.first < other.end }
+  claim every other in extents { other.first < other.end }
+  claim every block: Int {
+    covers(extents, block) == (covers(old extents, block) or extent.has(block))
+  }
+
   if edit extents.last() is some(last) and last.end == extent.first {
     last.end = extent.end
   } else {
