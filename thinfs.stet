@@ -81,6 +81,24 @@ pub unique type FileSystem {
   forecast: Forecast = Forecast.new(),
   failure: DeviceError? = none,
 }
+  // Each block of a file or of the bookkeeping is live, and belongs to nothing else. Every other
+  // live block is retired.
+  claim @failure is not none or every block: Int { @volume.space.held(block) == @owners_of(block) }
+  claim @failure is not none or @has_changed or @volume.space.retired.is_empty()
+  // Only a call that fails stops it.
+  claim every method {
+    if succeeds { @failure == old @failure }
+  }
+
+spec fn FileSystem.owners_of(self, block: Int) -> Int {
+  @books.times_has(block) + times_in_files(@files.entry_list(), block)
+}
+
+spec fn times_in_files(files: [MapEntry<Text, File>], block: Int) -> Int {
+  claim result >= 0
+
+  files.sum(entry => entry.value.times_has(block))
+}
 
 // Starts an empty file system. Whatever the device held is lost.
 pub fn FileSystem.format(options: Options = Options {}) -> FileSystem fails Problem | DeviceError
@@ -101,9 +119,13 @@ pub fn FileSystem.mount(options: Options = Options {}) -> FileSystem fails Mount
   (books, saved) = Bookkeeping.load(edit volume)
   files = catalog.decode(saved, volume.space.shape.block_size) else fail MountError.damaged
   for _, file in files {
-    for piece in file.pieces {
-      if not volume.occupy(piece.extent) { fail MountError.damaged }
+    invariant volume.space.retired.is_empty()
+    invariant every block: Int {
+      volume.space.held(block) + times_in_files(_rest.entry_list(), block)
+        == books.times_has(block) + times_in_files(files.entry_list(), block)
     }
+
+    if not file.occupy(edit volume) { fail MountError.damaged }
   }
 
   volume.start_period()
@@ -162,7 +184,7 @@ fn FileSystem.write_buffers(edit self) {
 fn FileSystem.write_out(edit self, name: Str, bytes: [u8]) {
   edit file = @files[name]
   pieces_before = file.pieces.size
-  file.write_out(edit @volume, bytes) catch e { fail @stop(e) }
+  file.write_out(edit @volume, bytes) catch e { fail stop(edit @failure, e) }
   @catalog_size += (file.pieces.size - pieces_before) * catalog.bytes_per_extent
 }
 
@@ -204,10 +226,7 @@ pub fn FileSystem.read(self, name: Str, offset: Size = 0, count: Size? = none) -
 pub fn FileSystem.remove(edit self, name: Str) fails Problem | DeviceError {
   @check_running()
   file = @files.swap_remove(name) else fail Problem.missing(name)
-  for piece in file.pieces {
-    if file.is_saved { @volume.retire(piece.extent) } else { @volume.free(piece.extent) }
-  }
-
+  file.give_up(edit @volume)
   @buffered_files.swap_remove(name)
   @buffered_bytes -= file.buffer.size
   @blocks_owed -= file.blocks_owed(@volume.space.shape.block_size)
@@ -223,8 +242,10 @@ pub fn FileSystem.sync(edit self) fails DeviceError uses Device {
 }
 
 fn FileSystem.save(edit self) {
+  proved require @failure is none
+
   @write_buffers()
-  @books.save(edit @volume, catalog.encode(@files)) catch e { fail @stop(e) }
+  @books.save(edit @volume, catalog.encode(@files)) catch e { fail stop(edit @failure, e) }
   for _, edit file in @files { file.is_saved = true }
   @has_changed = false
 }
@@ -245,7 +266,7 @@ pub fn FileSystem.between_matches(edit self, gap: Duration) fails DeviceError us
   var idle = @volume.space.idle_regions()
   spare = idle.size - @update_forecast()
   for size in schedule.batches_within(time, spare, @options.batch_regions, cost) {
-    @volume.discard(idle.split_off(idle.size - size)) catch e { fail @stop(e) }
+    @volume.discard(idle.split_off(idle.size - size)) catch e { fail stop(edit @failure, e) }
   }
 }
 
@@ -266,10 +287,10 @@ pub fn FileSystem.trim(edit self) fails DeviceError uses Device {
   // The catalog was placed before the sync freed anything, so there may be a better place now.
   if @books.has_region_to_itself(@volume.space) { @save() }
   for batch in @volume.space.idle_regions().chunks(@options.batch_regions) {
-    @volume.discard(batch) catch e { fail @stop(e) }
+    @volume.discard(batch) catch e { fail stop(edit @failure, e) }
   }
 
-  @volume.wait_for_discards() catch e { fail @stop(e) }
+  @volume.wait_for_discards() catch e { fail stop(edit @failure, e) }
 }
 
 pub fn FileSystem.usage(self) -> Usage uses Device {
@@ -290,8 +311,8 @@ pub fn FileSystem.usage(self) -> Usage uses Device {
 
 // There's no telling how much of a failed change reached the disk, so what's in memory can no
 // longer be trusted to say which blocks are free.
-fn FileSystem.stop(edit self, failure: DeviceError) -> DeviceError {
-  @failure = failure
+fn stop(edit stopped_by: DeviceError?, failure: DeviceError) -> DeviceError {
+  stopped_by = failure
   failure
 }
 

@@ -7,7 +7,7 @@
 import crc { crc32 }
 import ../device { Device, DeviceError, Extent }
 import ./file { write_padded }
-import ./space { Space }
+import ./space { Space, times_in }
 import ./volume { Volume }
 
 pub const header_blocks = Extent { first: 0, end: 2 }
@@ -29,6 +29,14 @@ data Header { block_size: Int, first_block: Int = 0, catalog_size: Int = 0, cata
 
 // The blocks that hold the catalog that was last saved.
 pub type Bookkeeping { extents: List<Extent> = [], pub readonly block_count: Int = 0 }
+  claim every extent in @extents { extent.first < extent.end }
+
+// How many times the headers and the catalog have this block.
+pub spec fn Bookkeeping.times_has(self, block: Int) -> Int {
+  claim result >= 0
+
+  Int(header_blocks.has(block)) + times_in(@extents, block)
+}
 
 pub fn blocks_for(catalog_size: Int, block_size: Int) -> Int {
   catalog_size.ceil_div(block_size - link_size)
@@ -46,6 +54,13 @@ pub fn Bookkeeping.has_region_to_itself(self, space: Space) -> Bool {
 
 // Saves an empty catalog on a volume that has just been opened, and has room for the headers.
 pub fn Bookkeeping.format(edit volume: Volume) -> Bookkeeping {
+  claim volume.space.retired == old volume.space.retired
+  claim if succeeds {
+    every block: Int {
+      volume.space.held(block) == (old volume).space.held(block) + result.times_has(block)
+    }
+  }
+
   if not volume.occupy(header_blocks) { panic("the headers' blocks aren't free") }
   write_headers(Header { block_size: volume.space.shape.block_size })
   Bookkeeping {}
@@ -54,8 +69,24 @@ pub fn Bookkeeping.format(edit volume: Volume) -> Bookkeeping {
 // Replaces the saved catalog. It makes every earlier write durable, and then frees the retired
 // blocks. The volume has to have room for the new catalog, since the old one is among those.
 pub fn Bookkeeping.save(edit self, edit volume: Volume, catalog: [u8]) {
+  proved require every block: Int { @times_has(block) <= volume.space.held(block) }
+  claim if succeeds { volume.space.retired.is_empty() }
+  claim if succeeds {
+    every block: Int {
+      @times_has(block) - (old self).times_has(block)
+        == volume.space.held(block) - (old volume).space.held(block)
+    }
+  }
+
   block_size = volume.space.shape.block_size
-  for extent in @extents { volume.retire(extent) }
+  for at, extent in @extents {
+    invariant every block: Int {
+      volume.space.held(block) == (old volume).space.held(block) - times_in(@extents[..at], block)
+    }
+
+    volume.retire(extent)
+  }
+
   @block_count = blocks_for(catalog.size, block_size)
   extents = volume.allocate(@block_count)
   var rest = catalog
@@ -85,6 +116,13 @@ pub fn Bookkeeping.save(edit self, edit volume: Volume, catalog: [u8]) {
 
 // Reads the catalog from a volume that has just been opened, and makes its blocks live.
 pub fn Bookkeeping.load(edit volume: Volume) -> (Bookkeeping, List<u8>) {
+  claim volume.space.retired == old volume.space.retired
+  claim if succeeds {
+    every block: Int {
+      volume.space.held(block) == (old volume).space.held(block) + result.0.times_has(block)
+    }
+  }
+
   block_size = volume.space.shape.block_size
   if not volume.occupy(header_blocks) { fail MountError.not_formatted }
 
@@ -99,6 +137,11 @@ pub fn Bookkeeping.load(edit volume: Volume) -> (Bookkeeping, List<u8>) {
 
   var extents = List<Extent>(), catalog = List<u8>(), next = header.first_block
   while catalog.size < header.catalog_size {
+    invariant every block: Int {
+      volume.space.held(block)
+        == (old volume).space.held(block) + Int(header_blocks.has(block)) + times_in(extents, block)
+    }
+
     // This also ends a chain that loops, since no block can be made live twice.
     if next >= volume.space.shape.block_count() { fail MountError.damaged }
     extent = Extent { first: next, end: next + 1 }

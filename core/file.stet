@@ -1,6 +1,7 @@
 // Where one file's bytes are, and how they're written and read.
 
 import ../device { Device, DeviceError, Extent }
+import ./space { times_in }
 import ./volume { Volume }
 
 // `start` is the number of the file's blocks that come before this extent.
@@ -15,6 +16,22 @@ pub type File {
   // Whether the catalog on the disk lists it, so that a power cut could bring it back.
   pub is_saved: Bool = false,
 }
+  claim every piece in @pieces { piece.extent.first < piece.extent.end }
+
+// How many of its pieces have this block.
+pub spec fn File.times_has(self, block: Int) -> Int { times_among(@pieces, block) }
+
+spec fn times_among(pieces: [Piece], block: Int) -> Int {
+  pieces.count(piece => piece.extent.has(block))
+}
+
+// Whether the file has gained just the blocks that the volume has handed out.
+pub spec fn File.has_kept_up(self, before: File, volume: Volume, volume_before: Volume) -> Bool {
+  volume.space.retired == volume_before.space.retired and every block: Int {
+    @times_has(block) - before.times_has(block)
+      == volume.space.held(block) - volume_before.space.held(block)
+  }
+}
 
 pub fn File.new() -> File { File {} }
 
@@ -28,6 +45,42 @@ pub fn File.from_saved(size: Int, extents: [Extent], block_size: Int) -> File? {
   }
 
   if blocks_left == 0 { file } else { none }
+}
+
+// Makes a saved file's blocks live. If it returns false, the volume should be dropped.
+pub fn File.occupy(self, edit volume: Volume) -> Bool {
+  claim volume.space.retired == old volume.space.retired
+  claim if result {
+    every block: Int {
+      volume.space.held(block) == (old volume).space.held(block) + @times_has(block)
+    }
+  }
+
+  for at, piece in @pieces {
+    invariant every block: Int {
+      volume.space.held(block) == (old volume).space.held(block) + times_among(@pieces[..at], block)
+    }
+
+    if not volume.occupy(piece.extent) { return false }
+  }
+
+  true
+}
+
+// Gives up a removed file's blocks. If it was saved, they stay live until the next sync.
+pub fn File.give_up(self, edit volume: Volume) {
+  proved require every block: Int { @times_has(block) <= volume.space.held(block) }
+  claim every block: Int {
+    volume.space.held(block) == (old volume).space.held(block) - @times_has(block)
+  }
+
+  for at, piece in @pieces {
+    invariant every block: Int {
+      volume.space.held(block) == (old volume).space.held(block) - times_among(@pieces[..at], block)
+    }
+
+    if @is_saved { volume.retire(piece.extent) } else { volume.free(piece.extent) }
+  }
 }
 
 pub fn File.size(self) -> Int { @stored + @buffer.size }
@@ -46,14 +99,23 @@ pub fn File.add_to_buffer(edit self, bytes: [u8]) { @buffer.extend(bytes) }
 
 // Writes out the buffer, and then these bytes. The volume has to have the free blocks for both.
 pub fn File.write_out(edit self, edit volume: Volume, bytes: [u8]) {
+  claim if succeeds { @has_kept_up(old self, volume, old volume) }
+
   @store(edit volume, replace(edit @buffer, []))
   @store(edit volume, bytes)
 }
 
 fn File.store(edit self, edit volume: Volume, bytes: [u8]) {
+  claim if succeeds { @has_kept_up(old self, volume, old volume) }
+
   block_size = volume.space.shape.block_size
   var rest = bytes[@fill_last_block(bytes, block_size)..]
-  for extent in volume.allocate(rest.size.ceil_div(block_size)) {
+  extents = volume.allocate(rest.size.ceil_div(block_size))
+  for at, extent in extents {
+    invariant every block: Int {
+      @times_has(block) == (old self).times_has(block) + times_in(extents[..at], block)
+    }
+
     part = rest.first_items(extent.size() * block_size)
     write_padded(extent.first, part, block_size)
     @add_extent(extent)
@@ -78,6 +140,11 @@ fn File.fill_last_block(self, bytes: [u8], block_size: Int) -> Size {
 }
 
 fn File.add_extent(edit self, extent: Extent) {
+  proved require extent.first < extent.end
+  claim every block: Int {
+    @times_has(block) == (old self).times_has(block) + Int(extent.has(block))
+  }
+
   edit last = @pieces.last() else {
     @pieces.push(Piece { start: 0, extent })
     return

@@ -78,7 +78,7 @@ pub type Space {
   pub readonly shape: Geometry,
   pub readonly regions: List<Region>,
   finder: Finder,
-  retired: List<Extent> = [],
+  pub readonly retired: List<Extent> = [],
   pub readonly retired_blocks: Int = 0,
   pub readonly live_blocks: Int = 0,
   pub readonly used_regions: Int = 0,
@@ -99,10 +99,34 @@ pub type Space {
     0 <= index < @regions.size
       or (@finder.ranking.rank_of(index) == 0 and not @finder.idle.has(index))
   }
+  // Only live blocks are retired, and none twice.
+  claim every extent in @retired { extent.first < extent.end }
+  claim every block: Int { times_in(@retired, block) <= Int(@is_live(block)) }
   claim every method { @shape == old @shape }
+  claim every method except [allocate, occupy, free, free_retired] {
+    every block: Int { @is_live(block) == (old self).is_live(block) }
+  }
+  claim every method except [retire, free_retired] { @retired == old @retired }
   claim every method except [start_discard, finish_discard] {
     every index: Int { @is_discarding(index) == (old self).is_discarding(index) }
   }
+
+pub spec fn times_in(extents: [Extent], block: Int) -> Int {
+  extents.count(extent => extent.has(block))
+}
+
+pub spec fn Space.is_live(self, block: Int) -> Bool {
+  index = block / @shape.region_blocks
+  0 <= block and index < @regions.size and @regions[index].blocks.is_live(block)
+}
+
+// This is 1 for a block that's live and not retired, and otherwise 0. It's a number so that it can
+// be set against the number of files that have the block.
+pub spec fn Space.held(self, block: Int) -> Int { Int(@is_live(block)) - times_in(@retired, block) }
+
+pub spec fn Space.holds(self, extent: Extent) -> Bool {
+  extent.first < extent.end and every block in extent.first..extent.end { @held(block) == 1 }
+}
 
 pub spec fn Space.is_discarding(self, index: Int) -> Bool {
   0 <= index < @regions.size and @regions[index].state == :discarding
@@ -110,6 +134,8 @@ pub spec fn Space.is_discarding(self, index: Int) -> Bool {
 
 // Starts with no live blocks.
 pub fn Space.new(shape: Geometry, is_billed: fn(Int) -> Bool) -> Space {
+  claim result.shape == shape and result.retired.is_empty()
+  claim every block: Int { not result.is_live(block) }
   claim every index: Int { not result.is_discarding(index) }
 
   regions = List.filled_by(shape.region_count, index => Region {
@@ -170,6 +196,11 @@ pub fn Space.allocate(edit self, wanted: Int) -> Extent? {
     }
   }
 
+  claim every block: Int {
+    @held(block) == (old self).held(block) + Int(result is some(run) and run.has(block))
+  }
+
+  claim if result is some(run) { 0 < run.size() <= wanted }
   claim (result is none)
     == every region in old @regions { region.state == :discarding or region.blocks.is_full() }
 
@@ -198,8 +229,20 @@ pub fn Space.allocate(edit self, wanted: Int) -> Extent? {
 // Makes these blocks live, to rebuild the space from what's on a disk. If it returns false, some of
 // them were live already or couldn't be, and the space should be dropped.
 pub fn Space.occupy(edit self, extent: Extent) -> Bool {
+  claim if result {
+    every block: Int {
+      @held(block) == (old self).held(block) + Int(extent.has(block))
+    }
+  }
+
   if not (0 <= extent.first < extent.end <= @shape.block_count()) { return false }
-  for index in @shape.region_of(extent.first)..=@shape.region_of(extent.end - 1) {
+  for index in @shape.region_of(extent.first)..@shape.region_of(extent.end - 1) + 1 {
+    invariant every block: Int {
+      Int(@is_live(block))
+        == Int((old self).is_live(block))
+          + Int(extent.has(block) and block < index * @shape.region_blocks)
+    }
+
     edit region = @regions[index]
     run = extent.overlap(region.blocks.whole)
     if region.state == :discarding { return false }
@@ -214,7 +257,18 @@ pub fn Space.occupy(edit self, extent: Extent) -> Bool {
 }
 
 pub fn Space.free(edit self, extent: Extent) {
-  for index in @shape.region_of(extent.first)..=@shape.region_of(extent.end - 1) {
+  proved require @holds(extent)
+  claim every block: Int {
+    @held(block) == (old self).held(block) - Int(extent.has(block))
+  }
+
+  for index in @shape.region_of(extent.first)..@shape.region_of(extent.end - 1) + 1 {
+    invariant every block: Int {
+      @is_live(block)
+        == ((old self).is_live(block)
+          and not (extent.has(block) and block < index * @shape.region_blocks))
+    }
+
     edit region = @regions[index]
     run = extent.overlap(region.blocks.whole)
     region.blocks.free(run)
@@ -225,12 +279,25 @@ pub fn Space.free(edit self, extent: Extent) {
 
 // Marks live blocks as no longer wanted. They stay live until `free_retired`.
 pub fn Space.retire(edit self, extent: Extent) {
+  proved require @holds(extent)
+  claim every block: Int {
+    @held(block) == (old self).held(block) - Int(extent.has(block))
+  }
+
   @count_retired(extent, 1)
   @retired.push(extent)
 }
 
 pub fn Space.free_retired(edit self) {
-  for extent in replace(edit @retired, []) {
+  claim @retired.is_empty()
+  claim every block: Int { @held(block) == (old self).held(block) }
+
+  for at, extent in replace(edit @retired, []) {
+    invariant @retired.is_empty()
+    invariant every block: Int {
+      @held(block) == (old self).held(block) + times_in((old @retired)[at..], block)
+    }
+
     @count_retired(extent, -1)
     @free(extent)
   }

@@ -1,7 +1,7 @@
 // Keeps the state of the regions in step with the device. Every discard is sent from here.
 
 import ../device { Device, DeviceError, Extent, Geometry }
-import ./space { Space }
+import ./space { Space, times_in }
 
 pub type Volume {
   pub readonly space: Space,
@@ -24,6 +24,10 @@ pub type Volume {
       or any Device.discards_in_flight() returned queued { queued <= @in_flight.size }
   }
   claim every method { @space.shape == old @space.shape }
+  claim every method except [allocate, occupy, free, retire] {
+    every block: Int { @space.held(block) == (old self).space.held(block) }
+  }
+  claim every method except [retire, free_retired] { @space.retired == old @space.retired }
 
 pub spec fn Volume.is_in_flight(self, index: Int) -> Bool { is_listed(@in_flight.items(), index) }
 
@@ -52,6 +56,10 @@ spec fn has_region(regions: [Size], index: Int) -> Bool {
 // Starts with no live blocks.
 pub fn Volume.open() -> Volume {
   claim if succeeds {
+    result.space.retired.is_empty() and every block: Int { result.space.held(block) == 0 }
+  }
+
+  claim if succeeds {
     any Device.discards_in_flight() returned queued { Device.wait_for_discard.calls.size == queued }
   }
 
@@ -63,10 +71,24 @@ pub fn Volume.open() -> Volume {
 // Makes this many blocks live. It only waits for a discard if no other block is free.
 pub fn Volume.allocate(edit self, blocks: Int) -> List<Extent> {
   require blocks <= @space.free_blocks()
+  claim if succeeds {
+    every run in result { run.first < run.end }
+  }
+
+  claim if succeeds {
+    every block: Int {
+      @space.held(block) == (old self).space.held(block) + times_in(result, block)
+    }
+  }
 
   @collect_finished()
   var runs = List<Extent>(), wanted = blocks
   while wanted > 0 {
+    invariant every run in runs { run.first < run.end }
+    invariant every block: Int {
+      @space.held(block) == (old self).space.held(block) + times_in(runs, block)
+    }
+
     if @space.allocate(wanted) is some(run) {
       add_joined(edit runs, run)
       wanted -= run.size()
@@ -82,8 +104,19 @@ pub fn Volume.allocate(edit self, blocks: Int) -> List<Extent> {
 
 // These pass a change on to the space. It isn't lent out, or a caller could end a discard early.
 pub fn Volume.occupy(edit self, extent: Extent) -> Bool { @space.occupy(extent) }
-pub fn Volume.free(edit self, extent: Extent) { @space.free(extent) }
-pub fn Volume.retire(edit self, extent: Extent) { @space.retire(extent) }
+
+pub fn Volume.free(edit self, extent: Extent) {
+  proved require @space.holds(extent)
+
+  @space.free(extent)
+}
+
+pub fn Volume.retire(edit self, extent: Extent) {
+  proved require @space.holds(extent)
+
+  @space.retire(extent)
+}
+
 pub fn Volume.free_retired(edit self) { @space.free_retired() }
 pub fn Volume.start_period(edit self) { @space.start_period() }
 
@@ -188,6 +221,10 @@ fn add_joined(edit extents: List<Extent>, extent: Extent) {
   claim every other in extents { other.first < other.end }
   claim every block: Int {
     covers(extents, block) == (covers(old extents, block) or extent.has(block))
+  }
+
+  claim every block: Int {
+    times_in(extents, block) == times_in(old extents, block) + Int(extent.has(block))
   }
 
   if edit extents.last() is some(last) and last.end == extent.first {
