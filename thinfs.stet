@@ -17,7 +17,8 @@ import ./device { Device, DeviceError }
 // Nothing but a break or a trim sends a discard.
 claim never uses Device.discard except [FileSystem.between_matches, FileSystem.trim]
 
-// Every discard goes through the function that has the claims about what it may cover.
+// Every discard goes through the functions that have the claims about what it may cover.
+claim never uses Device.discard except [FileSystem.discard]
 claim never uses Device.discard except [Volume.discard]
 
 pub type MountError = bookkeeping.MountError
@@ -237,12 +238,15 @@ pub fn FileSystem.remove(edit self, name: Str) fails Problem | DeviceError {
 // Makes every change so far durable, all at once. It writes the whole catalog, so its time grows
 // with the number of files.
 pub fn FileSystem.sync(edit self) fails DeviceError uses Device {
+  claim if succeeds { @failure is none and not @has_changed }
+
   @check_running()
   if @has_changed { @save() }
 }
 
 fn FileSystem.save(edit self) {
   proved require @failure is none
+  claim if succeeds { not @has_changed }
 
   @write_buffers()
   @books.save(edit @volume, catalog.encode(@files)) catch e { fail stop(edit @failure, e) }
@@ -266,8 +270,25 @@ pub fn FileSystem.between_matches(edit self, gap: Duration) fails DeviceError us
   var idle = @volume.space.idle_regions()
   spare = idle.size - @update_forecast()
   for size in schedule.batches_within(time, spare, @options.batch_regions, cost) {
-    @volume.discard(idle.split_off(idle.size - size)) catch e { fail stop(edit @failure, e) }
+    @discard(idle.split_off(idle.size - size))
   }
+}
+
+fn FileSystem.discard(edit self, regions: [Size]) {
+  // With everything synced, a power cut can't bring back a file that has been removed.
+  proved require @failure is none and not @has_changed
+
+  // A discard covers no block of any file, or of the bookkeeping.
+  claim before Device.discard(sent) {
+    every extent in sent {
+      every block in extent.first..extent.end { (old self).owners_of(block) == 0 }
+    }
+  }
+
+  // If the device may or may not have it, there's no telling which discards have finished.
+  claim fails == (@failure is not none)
+
+  @volume.discard(regions) catch e { fail stop(edit @failure, e) }
 }
 
 // Ends the period since the last break, and returns how many idle regions to keep.
@@ -286,9 +307,7 @@ pub fn FileSystem.trim(edit self) fails DeviceError uses Device {
 
   // The catalog was placed before the sync freed anything, so there may be a better place now.
   if @books.has_region_to_itself(@volume.space) { @save() }
-  for batch in @volume.space.idle_regions().chunks(@options.batch_regions) {
-    @volume.discard(batch) catch e { fail stop(edit @failure, e) }
-  }
+  for batch in @volume.space.idle_regions().chunks(@options.batch_regions) { @discard(batch) }
 
   @volume.wait_for_discards() catch e { fail stop(edit @failure, e) }
 }
