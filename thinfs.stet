@@ -11,7 +11,7 @@ import ./core/catalog
 import ./core/file { File }
 import ./core/forecast { Forecast, Period }
 import ./core/schedule
-import ./core/volume { Volume }
+import ./core/volume { Volume, has_region }
 import ./device { Device, DeviceError }
 
 // Nothing but a break or a trim sends a discard.
@@ -93,6 +93,12 @@ pub unique type FileSystem {
 
 spec fn FileSystem.owners_of(self, block: Int) -> Int {
   @books.times_has(block) + times_in_files(@files.entry_list(), block)
+}
+
+// Whether a file or the bookkeeping has a block in this region.
+spec fn FileSystem.is_in_use(self, region: Int) -> Bool {
+  size = @volume.space.shape.region_blocks
+  any block in region * size..(region + 1) * size { @owners_of(block) > 0 }
 }
 
 spec fn times_in_files(files: [MapEntry<Text, File>], block: Int) -> Int {
@@ -270,6 +276,8 @@ pub fn FileSystem.between_matches(edit self, gap: Duration) fails DeviceError us
   var idle = @volume.space.idle_regions()
   spare = idle.size - @update_forecast()
   for size in schedule.batches_within(time, spare, @options.batch_regions, cost) {
+    invariant @volume.space.may_discard(idle)
+
     @discard(idle.split_off(idle.size - size))
   }
 }
@@ -277,6 +285,7 @@ pub fn FileSystem.between_matches(edit self, gap: Duration) fails DeviceError us
 fn FileSystem.discard(edit self, regions: [Size]) {
   // With everything synced, a power cut can't bring back a file that has been removed.
   proved require @failure is none and not @has_changed
+  proved require @volume.space.may_discard(regions)
 
   // A discard covers no block of any file, or of the bookkeeping.
   claim before Device.discard(sent) {
@@ -287,6 +296,10 @@ fn FileSystem.discard(edit self, regions: [Size]) {
 
   // If the device may or may not have it, there's no telling which discards have finished.
   claim fails == (@failure is not none)
+  claim every index: Int {
+    @volume.space.is_idle(index)
+      == ((old self).volume.space.is_idle(index) and not has_region(regions, index))
+  }
 
   @volume.discard(regions) catch e { fail stop(edit @failure, e) }
 }
@@ -303,13 +316,36 @@ fn FileSystem.update_forecast(edit self) -> Int {
 // Syncs, discards every empty region, and waits until that's done. The device then bills for
 // exactly the regions that hold live data or bookkeeping.
 pub fn FileSystem.trim(edit self) fails DeviceError uses Device {
+  claim if succeeds {
+    every index, region in @volume.space.regions {
+      region.state == if @is_in_use(index) { :billed } else { :released }
+    }
+  }
+
   @sync()
 
   // The catalog was placed before the sync freed anything, so there may be a better place now.
   if @books.has_region_to_itself(@volume.space) { @save() }
-  for batch in @volume.space.idle_regions().chunks(@options.batch_regions) { @discard(batch) }
+  idle = @volume.space.idle_regions()
+  var done = 0
+  while done < idle.size {
+    invariant 0 <= done <= idle.size and @volume.space.may_discard(idle[done..])
+    invariant every index: Int {
+      if @volume.space.is_idle(index) { has_region(idle[done..], index) }
+    }
+
+    batch = idle[done..].first_items(@options.batch_regions)
+    @discard(batch)
+    done += batch.size
+  }
 
   @volume.wait_for_discards() catch e { fail stop(edit @failure, e) }
+  prove every block: Int { @volume.space.is_live(block) == (@owners_of(block) > 0) }
+  prove every index, region in @volume.space.regions {
+    (region.state == :billed) == @is_in_use(index)
+  } by {
+    @volume.space.billed_if_live(index)
+  }
 }
 
 pub fn FileSystem.usage(self) -> Usage uses Device {

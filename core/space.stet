@@ -128,8 +128,32 @@ pub spec fn Space.holds(self, extent: Extent) -> Bool {
   extent.first < extent.end and every block in extent.first..extent.end { @held(block) == 1 }
 }
 
+pub spec fn Space.is_idle(self, index: Int) -> Bool {
+  0 <= index < @regions.size and @regions[index].is_idle()
+}
+
+// Whether these are idle regions, in order and with none twice.
+pub spec fn Space.may_discard(self, regions: [Size]) -> Bool {
+  every later in 0..regions.size {
+    @is_idle(regions[later]) and every earlier in 0..later { regions[earlier] < regions[later] }
+  }
+}
+
 pub spec fn Space.is_discarding(self, index: Int) -> Bool {
   0 <= index < @regions.size and @regions[index].state == :discarding
+}
+
+// A region that's neither idle nor being discarded is billed just if it has a live block.
+pub proof fn Space.billed_if_live(self, index: Int) {
+  require 0 <= index < @regions.size and not @is_idle(index) and not @is_discarding(index)
+
+  spec size = @shape.region_blocks
+  claim (@regions[index].state == :billed)
+    == any block in index * size..(index + 1) * size { @is_live(block) }
+
+  prove every block in index * size..(index + 1) * size {
+    @is_live(block) == @regions[index].blocks.is_live(block)
+  }
 }
 
 // Starts with no live blocks.
@@ -169,9 +193,11 @@ pub fn Space.paid_for_blocks(self) -> Int {
 
 // In the order that they would be reused.
 pub fn Space.idle_regions(self) -> List<Size> {
-  claim every index in result { index < @regions.size and @regions[index].is_idle() }
-  claim every index, region in @regions {
-    if region.is_idle() { result.has(index) }
+  claim @may_discard(result)
+  claim every index: Int {
+    if @is_idle(index) {
+      any listed in result { listed == index }
+    }
   }
 
   @finder.idle.list()
@@ -315,6 +341,11 @@ fn Space.count_retired(edit self, extent: Extent, sign: Int) {
 // Keeps an idle region from being used, until `finish_discard`.
 pub fn Space.start_discard(edit self, index: Int) {
   require @regions[index].is_idle()
+  proved require @is_idle(index)
+  claim every other: Int {
+    @is_idle(other) == (other != index and (old self).is_idle(other))
+  }
+
   claim every other: Int {
     @is_discarding(other) == (other == index or (old self).is_discarding(other))
   }
@@ -325,6 +356,7 @@ pub fn Space.start_discard(edit self, index: Int) {
 
 pub fn Space.finish_discard(edit self, index: Int) {
   require @regions[index].state == :discarding
+  claim every other: Int { @is_idle(other) == (old self).is_idle(other) }
   claim every other: Int {
     @is_discarding(other) == (other != index and (old self).is_discarding(other))
   }

@@ -49,7 +49,7 @@ proof fn leaves_with_the_oldest(discards: [List<Size>], index: Int) {
     == (is_listed(discards, index) and not has_region(discards[0], index))
 }
 
-spec fn has_region(regions: [Size], index: Int) -> Bool {
+pub spec fn has_region(regions: [Size], index: Int) -> Bool {
   any listed in regions { listed == index }
 }
 
@@ -122,6 +122,7 @@ pub fn Volume.start_period(edit self) { @space.start_period() }
 
 // Sends one discard for all of these idle regions, with an extent for each run of neighbors.
 pub fn Volume.discard(edit self, regions: [Size]) {
+  proved require @space.may_discard(regions)
   spec size = (old self).space.shape.region_blocks
 
   // Only whole, aligned regions are discarded.
@@ -140,6 +141,10 @@ pub fn Volume.discard(edit self, regions: [Size]) {
 
   // The device gets one discard, of just the regions that are listed for it.
   claim @in_flight.items() == (old @in_flight).items() + [regions]
+  claim every index: Int {
+    @space.is_idle(index) == ((old self).space.is_idle(index) and not has_region(regions, index))
+  }
+
   claim Device.discard.calls.size == 1
   claim before Device.discard(sent) {
     every block: Int {
@@ -150,6 +155,11 @@ pub fn Volume.discard(edit self, regions: [Size]) {
   var extents = List<Extent>()
   for at, index in regions {
     invariant @space.shape == old @space.shape
+    invariant every other: Int {
+      @space.is_idle(other)
+        == ((old self).space.is_idle(other) and not has_region(regions[..at], other))
+    }
+
     invariant every other: Int {
       @space.is_discarding(other)
         == ((old self).space.is_discarding(other) or has_region(regions[..at], other))
@@ -179,6 +189,8 @@ pub fn Volume.unfinished(self) -> List<Size> {
 
 // Lets the regions of the discards that have finished be used again.
 pub fn Volume.collect_finished(edit self) {
+  claim every index: Int { @space.is_idle(index) == (old self).space.is_idle(index) }
+
   if @in_flight.is_empty() { return }
 
   unfinished = Device.discards_in_flight()
@@ -188,6 +200,7 @@ pub fn Volume.collect_finished(edit self) {
 fn Volume.finish_oldest(edit self) {
   require not @in_flight.is_empty()
   claim @in_flight.items() == (old @in_flight).items()[1..]
+  claim every index: Int { @space.is_idle(index) == (old self).space.is_idle(index) }
 
   spec listed = @in_flight.items()
   prove every index: Int {
@@ -208,8 +221,19 @@ fn Volume.finish_oldest(edit self) {
 }
 
 pub fn Volume.wait_for_discards(edit self) {
-  for _ in 0..Device.discards_in_flight() { Device.wait_for_discard() }
+  claim if succeeds {
+    every index: Int { not @space.is_discarding(index) }
+  }
+
+  claim every index: Int { @space.is_idle(index) == (old self).space.is_idle(index) }
+
   @collect_finished()
+  while not @in_flight.is_empty() {
+    invariant every index: Int { @space.is_idle(index) == (old self).space.is_idle(index) }
+
+    Device.wait_for_discard()
+    @collect_finished()
+  }
 }
 
 spec fn covers(extents: [Extent], block: Int) -> Bool {
