@@ -21,6 +21,9 @@ claim never uses Device.discard except [FileSystem.between_matches, FileSystem.t
 claim never uses Device.discard except [FileSystem.discard]
 claim never uses Device.discard except [Volume.discard]
 
+// So does every write.
+claim never uses Device.write except [Volume.write]
+
 pub type MountError = bookkeeping.MountError
 pub type Problem = exists(Text) | missing(Text) | full
 
@@ -183,12 +186,16 @@ pub fn FileSystem.append(edit self, name: Str, bytes: [u8]) fails Problem | Devi
 }
 
 fn FileSystem.write_buffers(edit self) {
+  proved require @failure is none
+
   for name in replace(edit @buffered_files, Set()) { @write_out(name, []) }
   @buffered_bytes = 0
   @blocks_owed = 0
 }
 
 fn FileSystem.write_out(edit self, name: Str, bytes: [u8]) {
+  proved require @failure is none
+
   edit file = @files[name]
   pieces_before = file.pieces.size
   file.write_out(edit @volume, bytes) catch e { fail stop(edit @failure, e) }

@@ -6,7 +6,6 @@
 
 import crc { crc32 }
 import ../device { Device, DeviceError, Extent }
-import ./file { write_padded }
 import ./space { Space, times_in }
 import ./volume { Volume }
 
@@ -62,7 +61,7 @@ pub fn Bookkeeping.format(edit volume: Volume) -> Bookkeeping {
   }
 
   if not volume.occupy(header_blocks) { panic("the headers' blocks aren't free") }
-  write_headers(Header { block_size: volume.space.shape.block_size })
+  write_headers(volume, Header { block_size: volume.space.shape.block_size })
   Bookkeeping {}
 }
 
@@ -93,6 +92,8 @@ pub fn Bookkeeping.save(edit self, edit volume: Volume, catalog: [u8]) {
   for at, extent in extents {
     var bytes = List<u8>()
     for block in extent.first..extent.end {
+      invariant bytes.size <= (block - extent.first) * block_size
+
       next = if block + 1 < extent.end { block + 1 } else { extents.get(at + 1)?.first else 0 }
       part = rest.first_items(block_size - link_size)
       bytes.put_le64(u64(next))
@@ -100,10 +101,10 @@ pub fn Bookkeeping.save(edit self, edit volume: Volume, catalog: [u8]) {
       rest = rest[part.size..]
     }
 
-    write_padded(extent.first, bytes, block_size)
+    volume.write(extent.first, bytes)
   }
 
-  write_headers(Header {
+  write_headers(volume, Header {
     block_size,
     first_block: extents.first()?.first else 0,
     catalog_size: catalog.size,
@@ -156,7 +157,7 @@ pub fn Bookkeeping.load(edit volume: Volume) -> (Bookkeeping, List<u8>) {
 
   // The next save relies on both copies being current.
   if copies[0] != copies[1] {
-    Device.write(1 - good, copies[good])
+    volume.write(1 - good, copies[good])
     Device.flush()
   }
 
@@ -171,7 +172,9 @@ fn read_block(block: Int, block_size: Int) -> List<u8> {
 
 // The copies are written one at a time, so a power cut can only tear one. Both are written before
 // anything is freed, so either of them leads to blocks that are intact.
-fn write_headers(header: Header) {
+fn write_headers(volume: Volume, header: Header) {
+  proved require volume.space.holds(header_blocks)
+
   var bytes = copy magic.bytes
   for number in [header.block_size, header.first_block, header.catalog_size] {
     bytes.put_le64(u64(number))
@@ -181,7 +184,7 @@ fn write_headers(header: Header) {
   bytes.put_le32(crc32(0, bytes))
   Device.flush()
   for block in header_blocks.first..header_blocks.end {
-    write_padded(block, bytes, header.block_size)
+    volume.write(block, bytes)
     Device.flush()
   }
 }

@@ -70,6 +70,8 @@ test "a failed save, a failed load and then a power cut still leave one whole ca
 }
 
 test "a header for another size of block is refused" {
-  write_headers(Header { block_size: 128 })
+  var volume = Volume.open()
+  expect volume.occupy(header_blocks)
+  write_headers(volume, Header { block_size: 128 })
   expect load_catalog() fails MountError.damaged
 }

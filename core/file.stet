@@ -25,6 +25,10 @@ spec fn times_among(pieces: [Piece], block: Int) -> Int {
   pieces.count(piece => piece.extent.has(block))
 }
 
+pub spec fn File.is_held_in(self, volume: Volume) -> Bool {
+  every block: Int { @times_has(block) <= volume.space.held(block) }
+}
+
 // Whether the file has gained just the blocks that the volume has handed out.
 pub spec fn File.has_kept_up(self, before: File, volume: Volume, volume_before: Volume) -> Bool {
   volume.space.retired == volume_before.space.retired and every block: Int {
@@ -69,7 +73,7 @@ pub fn File.occupy(self, edit volume: Volume) -> Bool {
 
 // Gives up a removed file's blocks. If it was saved, they stay live until the next sync.
 pub fn File.give_up(self, edit volume: Volume) {
-  proved require every block: Int { @times_has(block) <= volume.space.held(block) }
+  proved require @is_held_in(volume)
   claim every block: Int {
     volume.space.held(block) == (old volume).space.held(block) - @times_has(block)
   }
@@ -99,6 +103,7 @@ pub fn File.add_to_buffer(edit self, bytes: [u8]) { @buffer.extend(bytes) }
 
 // Writes out the buffer, and then these bytes. The volume has to have the free blocks for both.
 pub fn File.write_out(edit self, edit volume: Volume, bytes: [u8]) {
+  proved require @is_held_in(volume)
   claim if succeeds { @has_kept_up(old self, volume, old volume) }
 
   @store(edit volume, replace(edit @buffer, []))
@@ -106,10 +111,11 @@ pub fn File.write_out(edit self, edit volume: Volume, bytes: [u8]) {
 }
 
 fn File.store(edit self, edit volume: Volume, bytes: [u8]) {
+  proved require @is_held_in(volume)
   claim if succeeds { @has_kept_up(old self, volume, old volume) }
 
   block_size = volume.space.shape.block_size
-  var rest = bytes[@fill_last_block(bytes, block_size)..]
+  var rest = bytes[@fill_last_block(volume, bytes)..]
   extents = volume.allocate(rest.size.ceil_div(block_size))
   for at, extent in extents {
     invariant every block: Int {
@@ -117,7 +123,7 @@ fn File.store(edit self, edit volume: Volume, bytes: [u8]) {
     }
 
     part = rest.first_items(extent.size() * block_size)
-    write_padded(extent.first, part, block_size)
+    volume.write(extent.first, part)
     @add_extent(extent)
     rest = rest[part.size..]
   }
@@ -126,7 +132,10 @@ fn File.store(edit self, edit volume: Volume, bytes: [u8]) {
 }
 
 // Adds as many of the bytes as fit in the last block, and returns their number.
-fn File.fill_last_block(self, bytes: [u8], block_size: Int) -> Size {
+fn File.fill_last_block(self, volume: Volume, bytes: [u8]) -> Size {
+  proved require @is_held_in(volume)
+
+  block_size = volume.space.shape.block_size
   used = @stored % block_size
   if used == 0 or bytes.is_empty() { return 0 }
 
@@ -135,7 +144,7 @@ fn File.fill_last_block(self, bytes: [u8], block_size: Int) -> Size {
   var block = List.filled(block_size, u8(0))
   Device.read(last, edit block)
   block[used..used + added.size].copy_from(added)
-  Device.write(last, block)
+  volume.write(last, block)
   added.size
 }
 
@@ -182,15 +191,4 @@ fn File.read_stored(self, from: Int, to: Int, block_size: Int) -> List<u8> {
   bytes.truncate(to - first * block_size)
   bytes.remove_range(0, from - first * block_size)
   bytes
-}
-
-// Writes bytes from the start of a block, and fills the rest of their last block with zeros.
-pub fn write_padded(first: Int, bytes: [u8], block_size: Int) {
-  whole = bytes.size / block_size * block_size
-  if whole > 0 { Device.write(first, bytes[..whole]) }
-  if whole < bytes.size {
-    var last = copy bytes[whole..]
-    last.grow_to(block_size, 0)
-    Device.write(first + whole / block_size, last)
-  }
 }

@@ -128,6 +128,13 @@ pub spec fn Space.holds(self, extent: Extent) -> Bool {
   extent.first < extent.end and every block in extent.first..extent.end { @held(block) == 1 }
 }
 
+pub spec fn Space.holds_room_for(self, first: Int, bytes: Int) -> Bool {
+  end = first + bytes.ceil_div(@shape.block_size)
+  every block: Int {
+    if first <= block < end { @held(block) > 0 }
+  }
+}
+
 pub spec fn Space.is_idle(self, index: Int) -> Bool {
   0 <= index < @regions.size and @regions[index].is_idle()
 }

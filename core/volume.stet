@@ -1,4 +1,5 @@
-// Keeps the state of the regions in step with the device. Every discard is sent from here.
+// Keeps the state of the regions in step with the device. Every write and every discard is
+// sent from here.
 
 import ../device { Device, DeviceError, Extent, Geometry }
 import ./space { Space, times_in }
@@ -119,6 +120,30 @@ pub fn Volume.retire(edit self, extent: Extent) {
 
 pub fn Volume.free_retired(edit self) { @space.free_retired() }
 pub fn Volume.start_period(edit self) { @space.start_period() }
+
+// Writes bytes from the start of a block, and fills the rest of their last block with zeros.
+pub fn Volume.write(self, first: Int, bytes: [u8]) {
+  spec shape = @space.shape
+  proved require @space.holds_room_for(first, bytes.size)
+
+  // Only live blocks are written, and never one whose discard is in flight.
+  claim before Device.write(at, written) {
+    every block in at..at + written.size.ceil_div(shape.block_size) {
+      first <= block < first + bytes.size.ceil_div(shape.block_size)
+        and @space.is_live(block)
+        and not @is_in_flight(block / shape.region_blocks)
+    }
+  }
+
+  block_size = @space.shape.block_size
+  whole = bytes.size / block_size * block_size
+  if whole > 0 { Device.write(first, bytes[..whole]) }
+  if whole < bytes.size {
+    var last = copy bytes[whole..]
+    last.grow_to(block_size, 0)
+    Device.write(first + whole / block_size, last)
+  }
+}
 
 // Sends one discard for all of these idle regions, with an extent for each run of neighbors.
 pub fn Volume.discard(edit self, regions: [Size]) {
