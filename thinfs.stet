@@ -89,6 +89,16 @@ pub unique type FileSystem {
   // live block is retired.
   claim @failure is not none or every block: Int { @volume.space.held(block) == @owners_of(block) }
   claim @failure is not none or @has_changed or @volume.space.retired.is_empty()
+  // The totals that decide when to write, to sync and to refuse never drift from the files.
+  claim @failure is not none or @catalog_size == @files.entry_list().sum(entry => entry_size(entry))
+  claim @failure is not none or @buffered_bytes == @files.values().sum(file => file.buffer.size)
+  claim @failure is not none
+    or @blocks_owed == @files.values().sum(file => file.owed(@volume.space.shape.block_size))
+  // No append is left in memory unnoticed.
+  claim every name, file in @files {
+    file.buffer.is_empty() or (@buffered_files.has(name) and @has_changed)
+  }
+  claim every method { @volume.space.shape == old @volume.space.shape }
   // Only a call that fails stops it.
   claim every method {
     if succeeds { @failure == old @failure }
@@ -102,6 +112,15 @@ spec fn FileSystem.owners_of(self, block: Int) -> Int {
 spec fn FileSystem.is_in_use(self, region: Int) -> Bool {
   size = @volume.space.shape.region_blocks
   any block in region * size..(region + 1) * size { @owners_of(block) > 0 }
+}
+
+spec fn have_same_size(files: Map<Text, File>, others: Map<Text, File>, name: Text) -> Bool {
+  files.has(name) == others.has(name)
+    and (not files.has(name) or files[name].length() == others[name].length())
+}
+
+spec fn entry_size(entry: MapEntry<Text, File>) -> Int {
+  24 + entry.key.size + 16 * entry.value.pieces.size
 }
 
 spec fn times_in_files(files: [MapEntry<Text, File>], block: Int) -> Int {
@@ -139,7 +158,9 @@ pub fn FileSystem.mount(options: Options = Options {}) -> FileSystem fails Mount
   }
 
   volume.start_period()
-  fs = FileSystem { options, volume, books, files, catalog_size: saved.size }
+  var catalog_size = 0
+  for name, file in files { catalog_size += catalog.entry_size(name, file.pieces.size) }
+  fs = FileSystem { options, volume, books, files, catalog_size }
   if fs.blocks_needed(0, 0) > fs.volume.space.free_blocks() { fail MountError.damaged }
   fs
 }
@@ -155,10 +176,10 @@ pub fn FileSystem.create(edit self, name: Str) fails Problem | DeviceError uses 
   @check_running()
   if @files.has(name) { fail Problem.exists(name) }
 
-  entry_size = catalog.entry_size(name, 0)
-  @make_room(0, entry_size)
+  entry_bytes = catalog.entry_size(name, 0)
+  @make_room(0, entry_bytes)
   @files[name] = File.new()
-  @catalog_size += entry_size
+  @catalog_size += entry_bytes
   @has_changed = true
 }
 
@@ -178,7 +199,11 @@ pub fn FileSystem.append(edit self, name: Str, bytes: [u8]) fails Problem | Devi
     return
   }
 
+  prove have_same_size(@files, old @files, name)
   edit file = @files[name]
+  spec block_size = @volume.space.shape.block_size
+  prove blocks
+    == (file.length() + bytes.size).ceil_div(block_size) - file.length().ceil_div(block_size)
   if file.buffer.is_empty() { @buffered_files.add(name) }
   file.add_to_buffer(bytes)
   @buffered_bytes += bytes.size
@@ -187,17 +212,41 @@ pub fn FileSystem.append(edit self, name: Str, bytes: [u8]) fails Problem | Devi
 
 fn FileSystem.write_buffers(edit self) {
   proved require @failure is none
+  claim if succeeds {
+    every _, file in @files { file.buffer.is_empty() }
+  }
 
-  for name in replace(edit @buffered_files, Set()) { @write_out(name, []) }
-  @buffered_bytes = 0
-  @blocks_owed = 0
+  claim if succeeds {
+    every name: Text { have_same_size(@files, old @files, name) }
+  }
+
+  names = @buffered_files.keys()
+  for at, name in names {
+    invariant every other: Text { have_same_size(@files, old @files, other) }
+    invariant @failure is none
+    invariant every other, file in @files { file.buffer.is_empty() or names[at..].has(other) }
+
+    @write_out(name, [])
+  }
+
+  @buffered_files.clear()
 }
 
 fn FileSystem.write_out(edit self, name: Str, bytes: [u8]) {
   proved require @failure is none
+  claim @files.has(name) and (old @files).has(name) and @files[name].buffer.is_empty()
+  claim if succeeds {
+    @files[name].length() == (old @files)[name].length() + bytes.size
+  }
+
+  claim every other: Text {
+    other == name or @files.get(other) == (old @files).get(other)
+  }
 
   edit file = @files[name]
   pieces_before = file.pieces.size
+  @buffered_bytes -= file.buffer.size
+  @blocks_owed -= file.blocks_owed(@volume.space.shape.block_size)
   file.write_out(edit @volume, bytes) catch e { fail stop(edit @failure, e) }
   @catalog_size += (file.pieces.size - pieces_before) * catalog.bytes_per_extent
 }
@@ -205,6 +254,10 @@ fn FileSystem.write_out(edit self, name: Str, bytes: [u8]) {
 // A sync frees the blocks of removed files. So it's tried before the disk is called full, and also
 // before another region is billed, as long as it would free more than it writes.
 fn FileSystem.make_room(edit self, blocks: Int, catalog_bytes: Int) {
+  claim if succeeds {
+    every name: Text { have_same_size(@files, old @files, name) }
+  }
+
   needed = @blocks_needed(blocks, catalog_bytes)
   space = @volume.space
   could_save = needed > space.paid_for_blocks() and space.retired_blocks > @books.block_count
@@ -252,6 +305,9 @@ pub fn FileSystem.remove(edit self, name: Str) fails Problem | DeviceError {
 // with the number of files.
 pub fn FileSystem.sync(edit self) fails DeviceError uses Device {
   claim if succeeds { @failure is none and not @has_changed }
+  claim if succeeds {
+    every name: Text { have_same_size(@files, old @files, name) }
+  }
 
   @check_running()
   if @has_changed { @save() }
@@ -260,9 +316,20 @@ pub fn FileSystem.sync(edit self) fails DeviceError uses Device {
 fn FileSystem.save(edit self) {
   proved require @failure is none
   claim if succeeds { not @has_changed }
+  claim if succeeds {
+    every name: Text { have_same_size(@files, old @files, name) }
+  }
 
   @write_buffers()
   @books.save(edit @volume, catalog.encode(@files)) catch e { fail stop(edit @failure, e) }
+  @mark_saved()
+}
+
+fn FileSystem.mark_saved(edit self) {
+  proved require @volume.space.retired.is_empty()
+    and every _, file in @files { file.buffer.is_empty() }
+  claim not @has_changed and every name: Text { have_same_size(@files, old @files, name) }
+
   for _, edit file in @files { file.is_saved = true }
   @has_changed = false
 }

@@ -30,6 +30,10 @@ pub fn encode(files: Map<Text, File>) -> List<u8> {
 // Returns none unless these are whole entries with different names. It's for the caller to check
 // that their extents are on the disk, and don't overlap.
 pub fn decode(bytes: [u8], block_size: Int) -> Map<Text, File>? {
+  claim if result is some(files) {
+    every _, file in files { file.buffer.is_empty() }
+  }
+
   var files = Map<Text, File>(), input = cursor.new(bytes)
   while not input.is_at_end() {
     name_size = try number(edit input)

@@ -1,6 +1,6 @@
 // Where one file's bytes are, and how they're written and read.
 
-import ../device { Device, DeviceError, Extent }
+import ../device { BlockSize, Device, DeviceError, Extent }
 import ./space { times_in }
 import ./volume { Volume }
 
@@ -99,12 +99,20 @@ pub fn File.blocks_owed(self, block_size: Int) -> Int {
   @size().ceil_div(block_size) - @stored.ceil_div(block_size)
 }
 
+pub spec fn File.length(self) -> Int { @stored + @buffer.size }
+
+pub spec fn File.owed(self, block_size: BlockSize) -> Int {
+  (@stored + @buffer.size).ceil_div(block_size) - @stored.ceil_div(block_size)
+}
+
 pub fn File.add_to_buffer(edit self, bytes: [u8]) { @buffer.extend(bytes) }
 
 // Writes out the buffer, and then these bytes. The volume has to have the free blocks for both.
 pub fn File.write_out(edit self, edit volume: Volume, bytes: [u8]) {
   proved require @is_held_in(volume)
   claim if succeeds { @has_kept_up(old self, volume, old volume) }
+  claim @buffer.is_empty() and volume.space.shape == old volume.space.shape
+  claim if succeeds { @stored == old @stored + old @buffer.size + bytes.size }
 
   @store(edit volume, replace(edit @buffer, []))
   @store(edit volume, bytes)
@@ -113,6 +121,8 @@ pub fn File.write_out(edit self, edit volume: Volume, bytes: [u8]) {
 fn File.store(edit self, edit volume: Volume, bytes: [u8]) {
   proved require @is_held_in(volume)
   claim if succeeds { @has_kept_up(old self, volume, old volume) }
+  claim if succeeds { @stored == old @stored + bytes.size }
+  claim volume.space.shape == old volume.space.shape
 
   block_size = volume.space.shape.block_size
   var rest = bytes[@fill_last_block(volume, bytes)..]
