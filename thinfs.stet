@@ -24,6 +24,9 @@ claim never uses Device.discard except [Volume.discard]
 // So does every write.
 claim never uses Device.write except [Volume.write]
 
+// Retired blocks are only freed by saving a new catalog.
+claim never uses Volume.free_retired except [Bookkeeping.save]
+
 pub type MountError = bookkeeping.MountError
 pub type Problem = exists(Text) | missing(Text) | full
 

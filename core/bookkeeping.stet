@@ -69,6 +69,22 @@ pub fn Bookkeeping.format(edit volume: Volume) -> Bookkeeping {
 // blocks. The volume has to have room for the new catalog, since the old one is among those.
 pub fn Bookkeeping.save(edit self, edit volume: Volume, catalog: [u8]) {
   proved require every block: Int { @times_has(block) <= volume.space.held(block) }
+
+  // It only writes to the headers and to free blocks, so the last sync stays whole meanwhile.
+  claim before Volume.write(_, first, written) {
+    end = first + written.size.ceil_div((old volume).space.shape.block_size)
+    every block: Int {
+      if first <= block < end {
+        header_blocks.has(block) or not (old volume).space.is_live(block)
+      }
+    }
+  }
+
+  // Nothing is freed until both headers have been written, and every write is durable.
+  claim before Volume.free_retired(_) {
+    write_headers returned _ and after Device.write(_, _) returned _ { Device.flush returned _ }
+  }
+
   claim if succeeds { volume.space.retired.is_empty() }
   claim if succeeds {
     every block: Int {
@@ -81,6 +97,10 @@ pub fn Bookkeeping.save(edit self, edit volume: Volume, catalog: [u8]) {
   for at, extent in @extents {
     invariant every block: Int {
       volume.space.held(block) == (old volume).space.held(block) - times_in(@extents[..at], block)
+    }
+
+    invariant every block: Int {
+      volume.space.is_live(block) == (old volume).space.is_live(block)
     }
 
     volume.retire(extent)

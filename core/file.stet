@@ -29,6 +29,14 @@ pub spec fn File.is_held_in(self, volume: Volume) -> Bool {
   every block: Int { @times_has(block) <= volume.space.held(block) }
 }
 
+// A file only writes to its own blocks and to free ones, and so never to a retired one.
+pub spec fn File.may_write(self, volume: Volume, first: Int, bytes: Int) -> Bool {
+  end = first + bytes.ceil_div(volume.space.shape.block_size)
+  every block: Int {
+    if first <= block < end { @times_has(block) > 0 or not volume.space.is_live(block) }
+  }
+}
+
 // Whether the file has gained just the blocks that the volume has handed out.
 pub spec fn File.has_kept_up(self, before: File, volume: Volume, volume_before: Volume) -> Bool {
   volume.space.retired == volume_before.space.retired and every block: Int {
@@ -110,6 +118,10 @@ pub fn File.add_to_buffer(edit self, bytes: [u8]) { @buffer.extend(bytes) }
 // Writes out the buffer, and then these bytes. The volume has to have the free blocks for both.
 pub fn File.write_out(edit self, edit volume: Volume, bytes: [u8]) {
   proved require @is_held_in(volume)
+  claim before Volume.write(_, first, written) {
+    (old self).may_write(old volume, first, written.size)
+  }
+
   claim if succeeds { @has_kept_up(old self, volume, old volume) }
   claim @buffer.is_empty() and volume.space.shape == old volume.space.shape
   claim if succeeds { @stored == old @stored + old @buffer.size + bytes.size }
@@ -120,6 +132,10 @@ pub fn File.write_out(edit self, edit volume: Volume, bytes: [u8]) {
 
 fn File.store(edit self, edit volume: Volume, bytes: [u8]) {
   proved require @is_held_in(volume)
+  claim before Volume.write(_, first, written) {
+    (old self).may_write(old volume, first, written.size)
+  }
+
   claim if succeeds { @has_kept_up(old self, volume, old volume) }
   claim if succeeds { @stored == old @stored + bytes.size }
   claim volume.space.shape == old volume.space.shape
