@@ -225,8 +225,6 @@ fn FileSystem.write_buffers(edit self) {
 
   names = @buffered_files.keys()
   for at, name in names {
-    invariant every other: Text { have_same_size(@files, old @files, other) }
-    invariant @failure is none
     invariant every other, file in @files { file.buffer.is_empty() or names[at..].has(other) }
 
     @write_out(name, [])

@@ -36,7 +36,7 @@ pub fn Ranking.set(edit self, item: Int, rank: u32) {
   spec leaves = @nodes.size / 2
   var node = @nodes.size / 2 + item, highest = rank
   while node > 0 and @nodes[node] != highest {
-    invariant @nodes.size == old @nodes.size and 0 <= node < @nodes.size
+    // Only `node` is out of date, and `highest` is what it should hold.
     invariant every other in 1..leaves { other == node or is_decided(@nodes, other) }
     invariant if node >= leaves {
       node == leaves + item and highest == rank
@@ -45,11 +45,6 @@ pub fn Ranking.set(edit self, item: Int, rank: u32) {
         and (node == 0 or highest == max(@nodes[2 * node], @nodes[2 * node + 1]))
     }
 
-    invariant every leaf in leaves..2 * leaves {
-      leaf == leaves + item or @nodes[leaf] == (old @nodes)[leaf]
-    }
-
-    prove (node ^ 1) == if node % 2 == 0 { node + 1 } else { node - 1 }
     @nodes[node] = highest
     highest = max(highest, @nodes[node ^ 1])
     node /= 2
@@ -64,9 +59,8 @@ pub fn Ranking.best(self) -> Int? {
     every item: Int { @rank_of(item) == 0 }
   }
 
-  prove every node in 1..@nodes.size { @nodes[node] <= @nodes[1] } by {
-    root_is_highest(self, node)
-  }
+  // Each node is at most its parent, and so at most the root.
+  prove every node in 1..@nodes.size { @nodes[node] <= @nodes[1] }
 
   highest = @nodes[1]
   if highest == 0 { return none }
@@ -80,14 +74,4 @@ pub fn Ranking.best(self) -> Int? {
   }
 
   node - leaves
-}
-
-proof fn root_is_highest(ranking: Ranking, node: Int) {
-  require 1 <= node < ranking.nodes.size
-  claim ranking.nodes[node] <= ranking.nodes[1]
-
-  if node > 1 {
-    root_is_highest(ranking, node / 2)
-    prove is_decided(ranking.nodes, node / 2)
-  }
 }

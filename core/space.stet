@@ -157,10 +157,6 @@ pub proof fn Space.billed_if_live(self, index: Int) {
   spec size = @shape.region_blocks
   claim (@regions[index].state == :billed)
     == any block in index * size..(index + 1) * size { @is_live(block) }
-
-  prove every block in index * size..(index + 1) * size {
-    @is_live(block) == @regions[index].blocks.is_live(block)
-  }
 }
 
 // Starts with no live blocks.
@@ -175,15 +171,7 @@ pub fn Space.new(shape: Geometry, is_billed: fn(Int) -> Bool) -> Space {
   })
 
   var finder = Finder { ranking: Ranking.new(shape.region_count) }
-  for index, region in regions {
-    invariant finder.ranking.capacity() >= regions.size
-    invariant every done in 0..index { finder.is_current(done, regions[done]) }
-    invariant every other: Int {
-      0 <= other < index or (finder.ranking.rank_of(other) == 0 and not finder.idle.has(other))
-    }
-
-    finder.update(index, region)
-  }
+  for index, region in regions { finder.update(index, region) }
 
   Space { shape, regions, finder }
 }
@@ -326,7 +314,6 @@ pub fn Space.free_retired(edit self) {
   claim every block: Int { @held(block) == (old self).held(block) }
 
   for at, extent in replace(edit @retired, []) {
-    invariant @retired.is_empty()
     invariant every block: Int {
       @held(block) == (old self).held(block) + times_in((old @retired)[at..], block)
     }

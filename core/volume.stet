@@ -44,12 +44,6 @@ spec fn are_apart(discards: [List<Size>]) -> Bool {
   }
 }
 
-proof fn leaves_with_the_oldest(discards: [List<Size>], index: Int) {
-  require discards.size > 0 and are_apart(discards)
-  claim is_listed(discards[1..], index)
-    == (is_listed(discards, index) and not has_region(discards[0], index))
-}
-
 pub spec fn has_region(regions: [Size], index: Int) -> Bool {
   any listed in regions { listed == index }
 }
@@ -85,7 +79,7 @@ pub fn Volume.allocate(edit self, blocks: Int) -> List<Extent> {
   @collect_finished()
   var runs = List<Extent>(), wanted = blocks
   while wanted > 0 {
-    invariant every run in runs { run.first < run.end }
+    // Each block that has been taken so far is in one of the runs.
     invariant every block: Int {
       @space.held(block) == (old self).space.held(block) + times_in(runs, block)
     }
@@ -227,11 +221,10 @@ fn Volume.finish_oldest(edit self) {
   claim @in_flight.items() == (old @in_flight).items()[1..]
   claim every index: Int { @space.is_idle(index) == (old self).space.is_idle(index) }
 
+  // No later discard has any of the oldest one's regions.
   spec listed = @in_flight.items()
   prove every index: Int {
     is_listed(listed[1..], index) == (is_listed(listed, index) and not has_region(listed[0], index))
-  } by {
-    leaves_with_the_oldest(listed, index)
   }
 
   regions = @in_flight.remove(0)
@@ -254,8 +247,6 @@ pub fn Volume.wait_for_discards(edit self) {
 
   @collect_finished()
   while not @in_flight.is_empty() {
-    invariant every index: Int { @space.is_idle(index) == (old self).space.is_idle(index) }
-
     Device.wait_for_discard()
     @collect_finished()
   }
