@@ -406,3 +406,32 @@ test "smaller batches shorten an early match's longest wait, but block it for lo
 
   expect waits.max() == longest_wait and Device.meter.blocked == all_waits
 }
+
+test "the whole buffer can be used again, each time that it has been written out" {
+  var fs = FileSystem.format(Options { buffer_bytes: 256 })
+  fs.create("a")
+  for _ in 0..5 {
+    writes_before = Device.meter.writes
+    for _ in 0..4 { fs.append("a", sample(64)) }
+    expect Device.meter.writes == writes_before
+    fs.append("a", sample(64))
+    expect Device.meter.writes > writes_before and fs.buffered_files.is_empty()
+  }
+}
+
+test "a disk is refused if it has no room for another catalog, since it could never be emptied" {
+  // The headers, the file and the catalog take 23 blocks.
+  var before = FileSystem.format(), image = [u8(0); 23 * 64]
+  save(edit before, "a", 5)
+  before.sync()
+  Device.read(0, edit image)
+  region_count = each(23, 24)
+  with Device = SimDisk.new(Geometry { block_size: 64, region_blocks: 1, region_count }) {
+    Device.write(0, image)
+    if region_count == 23 {
+      expect FileSystem.mount() fails MountError.damaged
+    } else {
+      expect FileSystem.mount().read("a") == sample(1280, 5)
+    }
+  }
+}
