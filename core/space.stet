@@ -107,10 +107,17 @@ pub type Space {
     every block: Int { @is_live(block) == (old self).is_live(block) }
   }
   claim every method except [retire, free_retired] { @retired == old @retired }
+  // Only a discard holds a region back, and only its end releases one.
+  claim every method except [finish_discard] {
+    every index: Int {
+      if @is_released(index) { (old self).is_released(index) }
+    }
+  }
   claim every method except [start_discard, finish_discard] {
     every index: Int { @is_discarding(index) == (old self).is_discarding(index) }
   }
 
+// How many of the extents have this block.
 pub spec fn times_in(extents: [Extent], block: Int) -> Int {
   extents.count(extent => extent.has(block))
 }
@@ -128,6 +135,7 @@ pub spec fn Space.holds(self, extent: Extent) -> Bool {
   extent.first < extent.end and every block in extent.first..extent.end { @held(block) == 1 }
 }
 
+// Whether it holds each block that these bytes would be written to.
 pub spec fn Space.holds_room_for(self, first: Int, bytes: Int) -> Bool {
   end = first + bytes.ceil_div(@shape.block_size)
   every block: Int {
@@ -144,6 +152,10 @@ pub spec fn Space.may_discard(self, regions: [Size]) -> Bool {
   every later in 0..regions.size {
     @is_idle(regions[later]) and every earlier in 0..later { regions[earlier] < regions[later] }
   }
+}
+
+spec fn Space.is_released(self, index: Int) -> Bool {
+  0 <= index < @regions.size and @regions[index].state == :released
 }
 
 pub spec fn Space.is_discarding(self, index: Int) -> Bool {
@@ -350,6 +362,10 @@ pub fn Space.start_discard(edit self, index: Int) {
 
 pub fn Space.finish_discard(edit self, index: Int) {
   require @regions[index].state == :discarding
+  claim every other: Int {
+    @is_released(other) == (other == index or (old self).is_released(other))
+  }
+
   claim every other: Int { @is_idle(other) == (old self).is_idle(other) }
   claim every other: Int {
     @is_discarding(other) == (other != index and (old self).is_discarding(other))
