@@ -81,6 +81,7 @@ pub fn Bookkeeping.save(edit self, edit volume: Volume, catalog: [u8]) {
   }
 
   // Nothing is freed until both headers have been written, and every write is durable.
+  claim never uses Volume.free
   claim before Volume.free_retired(_) {
     write_headers returned _ and after Device.write(_, _) returned _ { Device.flush returned _ }
   }

@@ -66,6 +66,7 @@ pub fn Volume.open() -> Volume {
 // Makes this many blocks live. It only waits for a discard if no other block is free.
 pub fn Volume.allocate(edit self, blocks: Int) -> List<Extent> {
   require blocks <= @space.free_blocks()
+  claim if succeeds { total_size(result) == max(blocks, 0) }
   claim if succeeds {
     every run in result { run.first < run.end }
   }
@@ -79,6 +80,8 @@ pub fn Volume.allocate(edit self, blocks: Int) -> List<Extent> {
   @collect_finished()
   var runs = List<Extent>(), wanted = blocks
   while wanted > 0 {
+    invariant total_size(runs) == blocks - wanted and wanted >= min(blocks, 0)
+
     // Each block that has been taken so far is in one of the runs.
     invariant every block: Int {
       @space.held(block) == (old self).space.held(block) + times_in(runs, block)
@@ -252,6 +255,10 @@ pub fn Volume.wait_for_discards(edit self) {
   }
 }
 
+pub spec fn total_size(extents: [Extent]) -> Int {
+  extents.sum(extent => extent.end - extent.first)
+}
+
 spec fn covers(extents: [Extent], block: Int) -> Bool {
   any extent in extents { extent.has(block) }
 }
@@ -259,6 +266,7 @@ spec fn covers(extents: [Extent], block: Int) -> Bool {
 fn add_joined(edit extents: List<Extent>, extent: Extent) {
   proved require extent.first < extent.end and every other in extents { other.first < other.end }
   claim every other in extents { other.first < other.end }
+  claim total_size(extents) == total_size(old extents) + extent.end - extent.first
   claim every block: Int {
     covers(extents, block) == (covers(old extents, block) or extent.has(block))
   }
