@@ -4,7 +4,8 @@
 - **Must files survive a restart?** The spec only speaks of "bookkeeping". I took that to mean a
   catalog that's kept on the device, so a disk can be mounted again, even after a power cut.
 - **Is a removed file still "live"?** Here it is until the next sync, if an earlier sync saved it,
-  because a power cut would bring it back. A break and a trim both sync first.
+  because a power cut would bring it back. That goes for all its blocks, even those appended since,
+  and until then they don't count as room in rule 5. A break and a trim both sync first.
 - **Which discards are "likely to be wasted"?** Those of as many empty regions as the server has
   lately needed again. See `horizon` in README.md.
 - **Should live data be moved to empty a region?** The spec only steers new files, so nothing is

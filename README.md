@@ -81,20 +81,27 @@ memory. Each sync writes the whole catalog, so it isn't for every append. Freein
 region with very many holes: at worst 11us a block, with regions of 1 GiB and no buffer.
 
 ## What's proved, and what's tested
-Proved:
-- Only whole, aligned regions are discarded.
-- Nothing but `between_matches` and `trim` sends a discard.
-- Within a region, taking blocks only takes free ones, and taking or freeing changes no others.
-- The batches that are planned for a length of time fit in it, by the device's own estimate.
-  Working out how much of a break is left is only tested.
+The proofs are about which blocks and regions are used, and not about the bytes in them. They take
+the device at its word: that its discards finish in order, that it says how many are left, and that
+nothing else uses it. The numbers are those of the rules in NOTES.md.
 
-Checked on every call, with a proof that the check is enough. A failed check is a panic:
-- A discard covers no block that's recorded as live.
-- No block is handed out from a region that's recorded as being discarded.
+| Rule | Proved | Only tested |
+|-|-|-|
+| 1. Live blocks | A discard covers no block of any file, or of the bookkeeping. No block belongs to two of those, and a file writes only to its own blocks and to free ones. | That the right bytes go to those blocks, and read back. |
+| 2. Discards in flight | No block of a discard is handed out or written until the device has said that it's finished. A discard that fails stops the file system. A format or a mount first waits once for each discard that the device has left. | |
+| 3. Alignment | Only whole, aligned regions are discarded. | |
+| 4. A trim | After one, the regions recorded as billed are exactly those with a block of a file or of the bookkeeping, and all the rest are recorded as released. A billed region only becomes released when its discard has finished. | That the device's bill agrees, which needs a format or a mount to read it rightly, and each block that's taken to be written. |
+| 5. Placement | No empty region is started while a partly used one has a free block, and none is billed while one that's billed, and isn't being discarded, has a free block. | That the fullest comes first, and that a call syncs to reuse removed files' blocks. |
+| 6. Breaks | Nothing but `between_matches` and `trim` sends a discard. The batches that are planned for a length of time fit in it, by the device's own estimate. | Working out how much of a break is left, so that its discards end in time, and which regions are kept back. |
+| 7. Power cuts | A sync leaves no append in memory. Saving a catalog writes only to free blocks and to the headers, and frees nothing until all of that has been flushed. | The rule itself, including that a saved file's blocks are kept until its removal is synced, and that a mount finds what was saved. |
 
-Only tested, mostly against a plain model through random calls, failures and power cuts:
-- That those records match the files and the device, so that files read back, and no block is
-  written while its discard is in flight.
-- That after a trim, the billed regions are exactly those with live data or bookkeeping.
-- That a power cut loses nothing that was synced.
-- That partly used regions are filled first, and which regions are kept back.
+It's also proved that the running totals of the catalog's size and of the buffered appends match the
+files, until a failure stops the file system. The count of free blocks is only tested. So is that
+valid calls succeed: that a disk is only called full when it is, that a good one mounts, and that a
+break does send discards.
+
+It isn't proved that a call never panics, or that it ends. That there are enough free blocks for a
+write is checked at run time, and it's a panic if there aren't.
+
+tests/model.tests runs random calls, failures and power cuts against a plain model. It checks all
+seven rules, each `full` and `usage()`, from the disk's own bytes and the requests that it gets.
