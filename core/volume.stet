@@ -224,8 +224,9 @@ fn Volume.finish_oldest(edit self) {
   claim @in_flight.items() == (old @in_flight).items()[1..]
   claim every index: Int { @space.is_idle(index) == (old self).space.is_idle(index) }
 
-  // No later discard has any of the oldest one's regions.
   spec listed = @in_flight.items()
+
+  // No later discard has any of the oldest one's regions.
   prove every index: Int {
     is_listed(listed[1..], index) == (is_listed(listed, index) and not has_region(listed[0], index))
   }
