@@ -1,5 +1,5 @@
 import ./core/helpers { sample, small_disk }
-import ./device { Geometry }
+import ./device { Extent, Geometry }
 import ./sim_disk { SimDisk, Timing }
 
 // The headers take the first two blocks of region 0.
@@ -220,12 +220,21 @@ test "a disk needs room for the headers"
   expect FileSystem.mount() fails MountError.not_formatted
 }
 
+fn four_blocks_at(first: Int) -> File {
+  File.from_saved(256, [Extent { first, end: first + 4 }], 64) else panic("256 bytes take four")
+}
+
 test "a catalog whose files share a block is refused" {
-  var fs = FileSystem.format()
-  save(edit fs, "a", 1)
-  fs.files["b"] = copy fs.files["a"]
-  fs.sync()
-  expect FileSystem.mount() fails MountError.damaged
+  second = each(20, 23, 24)
+  files: Map<Text, File> = Map.of_pairs([("a", four_blocks_at(20)), ("b", four_blocks_at(second))])
+  var volume = Volume.open()
+  var books = Bookkeeping.format(edit volume)
+  books.save(edit volume, catalog.encode(files))
+  if second < 24 {
+    expect FileSystem.mount() fails MountError.damaged
+  } else {
+    expect FileSystem.mount().names() == ["a", "b"]
+  }
 }
 
 test "after a change fails, nothing more is done until the disk is mounted again" {
