@@ -28,7 +28,8 @@ pub data Extent { first: Int, end: Int }
 
 pub fn Extent.size(self) -> Int { @end - @first }
 
-pub fn Extent.has(self, block: Int) -> Bool { @first <= block < @end }
+// Claims ask this of numbers that needn't fit in an Int, so it can't be an ordinary function.
+pub spec fn Extent.has(self, block: Int) -> Bool { @first <= block < @end }
 
 // The blocks that are in both. Its size is 0 or less if there aren't any.
 pub fn Extent.overlap(self, other: Extent) -> Extent {

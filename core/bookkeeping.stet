@@ -159,6 +159,12 @@ pub fn Bookkeeping.load(edit volume: Volume) -> (Bookkeeping, List<u8>) {
 
   var extents = List<Extent>(), catalog = List<u8>(), next = header.first_block
   while catalog.size < header.catalog_size {
+    // An importer's release can't find this for itself, so don't let `--prune` remove it.
+    invariant every block: Int {
+      volume.space.held(block)
+        == (old volume).space.held(block) + Int(header_blocks.has(block)) + times_in(extents, block)
+    }
+
     // This also ends a chain that loops, since no block can be made live twice.
     if next >= volume.space.shape.block_count() { fail MountError.damaged }
     extent = Extent { first: next, end: next + 1 }
