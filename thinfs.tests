@@ -214,6 +214,16 @@ test "a trim doesn't leave the catalog in a region of its own, if another has ro
   expect Device.billed_regions() == [0]
 }
 
+test "a trim doesn't raise the bill of a disk that has nothing to give back" {
+  // The catalog takes five blocks, in the rest of region 0 and in most of region 1.
+  var fs = FileSystem.format()
+  for number in 0..10 { fs.create("{number}") }
+  fs.sync()
+  expect Device.billed_regions() == [0, 1]
+  fs.trim()
+  expect Device.billed_regions() == [0, 1]
+}
+
 test "a disk needs room for the headers"
     with Device = SimDisk.new(Geometry { region_blocks: 1, region_count: 1 }) {
   expect FileSystem.format() fails Problem.full
