@@ -128,6 +128,16 @@ fn expect_discards_end_by(deadline: Duration, disk: SimDisk) {
   with Device = edit later { expect Device.discards_in_flight() == 0 }
 }
 
+// Expects that a trim of what has been synced either writes nothing, or needs fewer regions for it.
+fn expect_no_wasted_move(disk: SimDisk) {
+  var same = copy disk
+  same.recover()
+  var fs = with Device = edit same { FileSystem.mount() }
+  before = with Device = edit same { fs.usage() }
+  with Device = edit same { fs.trim() }
+  expect same.meter.writes == disk.meter.writes or same.billed_count < before.used_regions
+}
+
 // Expects that a file system whose change has failed does nothing more, even on a disk that works.
 fn expect_stopped(edit fs: FileSystem, disk: SimDisk) {
   var working = copy disk
@@ -179,6 +189,7 @@ test "it agrees with a Map, and keeps the rules" (seed: u32) {
     expect files_in(fs, disk) == model.files
     usage = with Device = edit disk { fs.usage() }
     expect usage == model.watcher.usage(disk)
+    if step is :sync | :between_matches(_) | :trim { expect_no_wasted_move(disk) }
     if step is :trim {
       saved = on_disk.last_synced(on_disk.image_of(disk))
       in_use = Set.of(saved.blocks.map(block => block / region_blocks))
