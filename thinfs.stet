@@ -400,7 +400,7 @@ pub fn FileSystem.trim(edit self) fails DeviceError uses Device {
   @sync()
 
   // The catalog was placed before the sync freed anything, so there may be a better place now.
-  if @books.has_region_to_itself(@volume.space) { @save() }
+  if @books.is_worth_moving(@volume.space) { @save() }
   idle = @volume.space.idle_regions()
   var done = 0
   while done < idle.size {

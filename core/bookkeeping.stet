@@ -41,14 +41,26 @@ pub fn blocks_for(catalog_size: Int, block_size: Int) -> Int {
   catalog_size.ceil_div(block_size - link_size)
 }
 
-// Whether some region is only in use because of the catalog.
-pub fn Bookkeeping.has_region_to_itself(self, space: Space) -> Bool {
+// Whether saving the same catalog again, just after a sync, would leave fewer regions in use. It
+// might leave more, since the new copy can't have the old one's blocks.
+pub fn Bookkeeping.is_worth_moving(self, space: Space) -> Bool {
   var held = Map<Int, Int>()
   for extent in @extents {
     for block in extent.first..extent.end { held.increment(space.shape.region_of(block)) }
   }
 
-  held.any((index, blocks) => space.regions[index].blocks.live == blocks)
+  size = space.shape.region_blocks
+  own = held.keys().filter(index => space.regions[index].blocks.live == held[index]).sorted()
+  own_room = own.map(index => size - held[index]).filter(room => room > 0)
+
+  // The copy would fill the other used regions, then those it has to itself, and then empty ones.
+  var left = @block_count - (space.room_in_used_regions() - own_room.sum()), regions_needed = 0
+  while left > 0 {
+    left -= if regions_needed < own_room.size { own_room[regions_needed] } else { size }
+    regions_needed += 1
+  }
+
+  regions_needed < own.size
 }
 
 // Saves an empty catalog on a volume that has just been opened, and has room for the headers.

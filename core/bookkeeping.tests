@@ -1,3 +1,4 @@
+import random
 import ./helpers { sample, small_disk }
 
 with Device = small_disk(8)
@@ -74,4 +75,26 @@ test "a header for another size of block is refused" {
   expect volume.occupy(header_blocks)
   write_headers(volume, Header { block_size: 128 })
   expect load_catalog() fails MountError.damaged
+}
+
+test "a catalog is worth moving just if that leaves fewer regions in use" (seed: u32)
+    with Device = small_disk(16) {
+  var rng = random.new(seed), volume = Volume.open()
+  var books = Bookkeeping.format(edit volume)
+
+  // The catalog is saved among other blocks, many of which that save frees.
+  for block in 2..32 {
+    if rng.chance(0.3) { continue }
+    extent = Extent { first: block, end: block + 1 }
+    expect volume.occupy(extent)
+    if rng.chance(0.9) { volume.retire(extent) }
+  }
+
+  catalog = sample(rng.below(14 * 56))
+  books.save(edit volume, catalog)
+  for _ in 0..3 {
+    (is_worth_it, used_before) = (books.is_worth_moving(volume.space), volume.space.used_regions)
+    books.save(edit volume, catalog)
+    expect is_worth_it == (volume.space.used_regions < used_before)
+  }
 }

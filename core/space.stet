@@ -193,9 +193,13 @@ pub fn Space.idle_count(self) -> Int { @finder.idle_count }
 // The blocks that aren't live, including those that can't be used until a discard has finished.
 pub fn Space.free_blocks(self) -> Int { @shape.block_count() - @live_blocks }
 
+pub fn Space.room_in_used_regions(self) -> Int {
+  @used_regions * @shape.region_blocks - @live_blocks
+}
+
 // The free blocks that can be used without being billed for another region.
 pub fn Space.paid_for_blocks(self) -> Int {
-  (@used_regions + @idle_count()) * @shape.region_blocks - @live_blocks
+  @room_in_used_regions() + @idle_count() * @shape.region_blocks
 }
 
 // In the order that they would be reused.
