@@ -224,6 +224,32 @@ test "a trim doesn't raise the bill of a disk that has nothing to give back" {
   expect Device.billed_regions() == [0, 1]
 }
 
+// Syncs three empty files, and "old", whose regions have holes where another file was recorded.
+fn with_a_hole_in_each_region(options: Options) -> FileSystem {
+  var fs = FileSystem.format(options)
+  for name in ["old", "chat", "a", "b", "c"] { fs.create(name) }
+  for _ in 0..16 {
+    fs.append("old", sample(192))
+    fs.append("chat", sample(64))
+    fs.write_buffers()
+  }
+
+  fs.remove("chat")
+  fs.sync()
+  fs
+}
+
+test "a quiet server's breaks release all that a trim would" {
+  var fs = with_a_hole_in_each_region(Options {})
+  fs.remove("old")
+  for _ in 0..3 {
+    fs.between_matches(20s)
+    Device.advance(1h)
+  }
+
+  expect Device.billed_regions() == [0]
+}
+
 test "a disk needs room for the headers"
     with Device = SimDisk.new(Geometry { region_blocks: 1, region_count: 1 }) {
   expect FileSystem.format() fails Problem.full
