@@ -73,6 +73,8 @@ fn take_step(edit fs: FileSystem, edit model: Model, edit disk: SimDisk, step: S
   if step is :remove(name) and model.files.has(name) { model.watcher.note_removal(name, fs, disk) }
   deadline = disk.time + if step is :between_matches(gap) { gap } else { 0s }
   discards_before = disk.meter.discards
+  halfway = disk.time + (deadline - disk.time) / 2
+  was_quiet = with Device = edit disk { Device.discards_in_flight() == 0 }
   var refusal: Problem? = none
   with Device = edit disk {
     with Device = edit model.watcher {
@@ -100,6 +102,10 @@ fn take_step(edit fs: FileSystem, edit model: Model, edit disk: SimDisk, step: S
     expect step is :between_matches(_)
     expect_discards_end_by(deadline, disk)
   }
+
+  if step is :trim or (step is :between_matches(_) and was_quiet and disk.time < halfway) {
+    expect_catalog_packed(disk)
+  }
 }
 
 // Reads a copy of the disk once its discards have all taken effect. The real one keeps them.
@@ -126,6 +132,17 @@ fn expect_discards_end_by(deadline: Duration, disk: SimDisk) {
   var later = copy disk
   later.advance(deadline - disk.time)
   with Device = edit later { expect Device.discards_in_flight() == 0 }
+}
+
+// Expects that the catalog keeps no region billed by itself, if a copy would fit in the others.
+fn expect_catalog_packed(disk: SimDisk) {
+  saved = on_disk.last_synced(on_disk.image_of(disk))
+  others = saved.blocks.filter(block => not saved.catalog_blocks.has(block))
+  regions = Set.of(others.map(block => disk.shape.region_of(block)))
+  taken = saved.blocks.count(block => regions.has(disk.shape.region_of(block)))
+  if taken + saved.catalog_blocks.size <= regions.size * disk.shape.region_blocks {
+    expect saved.catalog_blocks.all(block => regions.has(disk.shape.region_of(block)))
+  }
 }
 
 // Expects that a trim of what has been synced either writes nothing, or needs fewer regions for it.

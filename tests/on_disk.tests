@@ -5,7 +5,12 @@ import ../device { Device }
 import ../sim_disk { SimDisk }
 
 // `blocks` are those of the headers, the catalog and the files.
-pub data Synced { blocks: List<Int>, catalog_size: Int, file_sizes: Map<Text, Int> }
+pub data Synced {
+  blocks: List<Int>,
+  catalog_blocks: List<Int>,
+  catalog_size: Int,
+  file_sizes: Map<Text, Int>,
+}
 
 pub fn image_of(disk: SimDisk) -> List<u8> {
   var same = copy disk, image = List.filled(disk.shape.block_count() * 64, u8(0))
@@ -23,6 +28,7 @@ pub fn last_synced(image: [u8]) -> Synced {
     next = number_at(image, 64 * next)
   }
 
+  catalog_blocks = copy blocks[2..]
   var file_sizes = Map<Text, Int>(), at = 0
   while at < catalog_size {
     name = catalog[at + 8..][..number_at(catalog, at)]
@@ -34,7 +40,7 @@ pub fn last_synced(image: [u8]) -> Synced {
     }
   }
 
-  Synced { blocks, catalog_size, file_sizes }
+  Synced { blocks, catalog_blocks, catalog_size, file_sizes }
 }
 
 fn number_at(bytes: [u8], at: Int) -> Int { Int(bytes.load_le64(at)) }
