@@ -335,6 +335,14 @@ fn FileSystem.mark_saved(edit self) {
   @has_changed = false
 }
 
+// A sync places the catalog before it frees anything, so there may be a better place afterward.
+fn FileSystem.pack_catalog(edit self) {
+  proved require @failure is none and not @has_changed
+  claim if succeeds { not @has_changed }
+
+  if @books.is_worth_moving(@volume.space) { @save() }
+}
+
 // Call this when no match is running, and the next starts in `gap`. It syncs, however short the gap
 // is. Then, of the discards that aren't likely to be wasted, it sends as many as the device expects
 // to finish in time, and doesn't wait for them. Keep calling it now and then while the server is
@@ -342,6 +350,9 @@ fn FileSystem.mark_saved(edit self) {
 pub fn FileSystem.between_matches(edit self, gap: Duration) fails DeviceError uses Device {
   deadline = Device.now() + gap
   @sync()
+
+  // This is another save, so it may take as long again, and any discard would block it.
+  if deadline - Device.now() > gap / 2 and @volume.unfinished().is_empty() { @pack_catalog() }
 
   cost = Device.discard_cost()
   var time = deadline - Device.now()
@@ -398,9 +409,7 @@ pub fn FileSystem.trim(edit self) fails DeviceError uses Device {
   }
 
   @sync()
-
-  // The catalog was placed before the sync freed anything, so there may be a better place now.
-  if @books.is_worth_moving(@volume.space) { @save() }
+  @pack_catalog()
   idle = @volume.space.idle_regions()
   var done = 0
   while done < idle.size {

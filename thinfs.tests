@@ -250,6 +250,17 @@ test "a quiet server's breaks release all that a trim would" {
   expect Device.billed_regions() == [0]
 }
 
+test "a break doesn't move the catalog if it has no time, or would be blocked" {
+  var fs = with_a_hole_in_each_region(Options { horizon: 0s })
+  fs.remove("old")
+  fs.sync()
+  writes_before = Device.meter.writes
+  fs.between_matches(each(-1s, 0s))
+  fs.discard(fs.volume.space.idle_regions())
+  fs.between_matches(20s)
+  expect Device.meter.writes == writes_before and Device.meter.blocked == 0s
+}
+
 test "a disk needs room for the headers"
     with Device = SimDisk.new(Geometry { region_blocks: 1, region_count: 1 }) {
   expect FileSystem.format() fails Problem.full
