@@ -261,6 +261,16 @@ test "a break doesn't move the catalog if it has no time, or would be blocked" {
   expect Device.meter.writes == writes_before and Device.meter.blocked == 0s
 }
 
+test "a new file isn't scattered among the blocks of one that has just been removed" {
+  var fs = with_a_hole_in_each_region(Options { buffer_bytes: each(0, 1000) })
+  for name in fs.names() { fs.remove(name) }
+  save(edit fs, "new", 1)
+  fs.trim()
+
+  // The headers, the file and the catalog take seven or eight blocks.
+  expect Device.billed_count == 2
+}
+
 test "a disk needs room for the headers"
     with Device = SimDisk.new(Geometry { region_blocks: 1, region_count: 1 }) {
   expect FileSystem.format() fails Problem.full
