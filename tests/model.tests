@@ -137,8 +137,7 @@ fn expect_discards_end_by(deadline: Duration, disk: SimDisk) {
 // Expects that the catalog keeps no region billed by itself, if a copy would fit in the others.
 fn expect_catalog_packed(disk: SimDisk) {
   saved = on_disk.last_synced(on_disk.image_of(disk))
-  others = saved.blocks.filter(block => not saved.catalog_blocks.has(block))
-  regions = Set.of(others.map(block => disk.shape.region_of(block)))
+  regions = on_disk.regions_of(saved.fixed_blocks(), disk.shape)
   taken = saved.blocks.count(block => regions.has(disk.shape.region_of(block)))
   if taken + saved.catalog_blocks.size <= regions.size * disk.shape.region_blocks {
     expect saved.catalog_blocks.all(block => regions.has(disk.shape.region_of(block)))

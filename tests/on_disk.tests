@@ -1,7 +1,7 @@
 // Finds what was last synced from a disk's bytes alone, with none of the file system's code. The
 // disk's blocks have to be of 64 bytes.
 
-import ../device { Device }
+import ../device { Device, Geometry }
 import ../sim_disk { SimDisk }
 
 // `blocks` are those of the headers, the catalog and the files.
@@ -10,6 +10,15 @@ pub data Synced {
   catalog_blocks: List<Int>,
   catalog_size: Int,
   file_sizes: Map<Text, Int>,
+}
+
+// The blocks of the headers and the files, which never move.
+pub fn Synced.fixed_blocks(self) -> List<Int> {
+  @blocks.filter(block => not @catalog_blocks.has(block))
+}
+
+pub fn regions_of(blocks: [Int], shape: Geometry) -> Set<Int> {
+  Set.of(blocks.map(block => block / shape.region_blocks))
 }
 
 pub fn image_of(disk: SimDisk) -> List<u8> {
