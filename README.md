@@ -68,7 +68,7 @@ bench/main.stet simulates a day with 1 to 16 matches at a time, on regions of 4 
 |-|-|-:|-:|-:|
 | as each match ends | never | 21.6 | 0 | 0 |
 | (12.6 regions of data) | by a trim at each removal | 16.8 | 3.1s | 219 |
-| | in breaks, with `horizon: 0s` | 16.7 | 0 | 231 |
+| | in breaks, with `horizon: 0s` | 16.7 | 0 | 233 |
 | | **in breaks, by default** | 18.3 | 0 | 20 |
 | within the hour | never | 55.0 | 0 | 0 |
 | (36.4 regions of data) | by a trim at each removal | 42.1 | 1.0s | 56 |

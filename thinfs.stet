@@ -253,7 +253,8 @@ fn FileSystem.write_out(edit self, name: Str, bytes: [u8]) {
 }
 
 // A sync frees the blocks of removed files. So it's tried before the disk is called full, and also
-// before another region is billed, as long as it would free more than it writes.
+// before new blocks would bill another region or keep one of theirs billed, as long as it would
+// free more than it writes.
 fn FileSystem.make_room(edit self, blocks: Int, catalog_bytes: Int) {
   claim if succeeds {
     every name: Text { have_same_size(@files, old @files, name) }

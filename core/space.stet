@@ -83,6 +83,9 @@ pub type Space {
   pub readonly live_blocks: Int = 0,
   pub readonly used_regions: Int = 0,
 
+  // The free blocks of the regions that are draining, because their live blocks are all retired.
+  draining_room: Int = 0,
+
   // What `used_regions` was at the last `start_period`, and the most that it has been since.
   pub readonly used_at_start: Int = 0,
   pub readonly used_at_peak: Int = 0,
@@ -197,8 +200,10 @@ pub fn Space.room_in_used_regions(self) -> Int {
   @used_regions * @shape.region_blocks - @live_blocks
 }
 
-// The free blocks that can be used without being billed for another region.
+// How many blocks can be allocated before one bills another region, or keeps a draining one billed.
 pub fn Space.paid_for_blocks(self) -> Int {
+  // A draining region still has live blocks, so it would be filled before an idle one.
+  if @draining_room > 0 { return @room_in_used_regions() - @draining_room }
   @room_in_used_regions() + @idle_count() * @shape.region_blocks
 }
 
@@ -343,7 +348,9 @@ fn Space.count_retired(edit self, extent: Extent, sign: Int) {
   @retired_blocks += sign * extent.size()
   for index in @shape.region_of(extent.first)..=@shape.region_of(extent.end - 1) {
     edit region = @regions[index]
+    @draining_room -= room_if_draining(@shape, region.blocks.live, region.retired)
     region.retired += sign * extent.overlap(region.blocks.whole).size()
+    @draining_room += room_if_draining(@shape, region.blocks.live, region.retired)
     @finder.update(index, region)
   }
 }
@@ -381,8 +388,14 @@ pub fn Space.finish_discard(edit self, index: Int) {
 
 // Updates the totals, after a region has gained `added` live blocks.
 fn Space.count_live(edit self, index: Int, added: Int) {
-  live = @regions[index].blocks.live
+  (live, retired) = (@regions[index].blocks.live, @regions[index].retired)
+  @draining_room -= room_if_draining(@shape, live - added, retired)
+  @draining_room += room_if_draining(@shape, live, retired)
   @live_blocks += added
   @used_regions += Int(live > 0) - Int(live - added > 0)
   @used_at_peak = max(@used_at_peak, @used_regions)
+}
+
+fn room_if_draining(shape: Geometry, live: Int, retired: Int) -> Int {
+  if retired > 0 and retired == live { shape.region_blocks - live } else { 0 }
 }

@@ -35,25 +35,52 @@ test "retired blocks stay live, but don't draw new ones to their region" {
 }
 
 type Wanted = Int where 1 <= it <= 6
-type Step = allocate(Wanted) | free(u8) | start_discard(u8) | finish_discard(u8)
+
+type Step =
+  | allocate(Wanted)
+  | free(u8)
+  | retire(u8)
+  | free_retired
+  | start_discard(u8)
+  | finish_discard(u8)
 
 // The plain version has a flag for each block, and searches every region for each choice.
-type Plain { is_live: [Bool; 20] = [false; 20], states: [State; 5] = [State.released; 5] }
+type Plain {
+  is_live: [Bool; 20] = [false; 20],
+  is_retired: [Bool; 20] = [false; 20],
+  states: [State; 5] = [State.released; 5],
+}
 
 fn Plain.live_in(self, index: Int) -> Int { @is_live[4 * index..4 * index + 4].count(flag => flag) }
+
+fn Plain.staying_in(self, index: Int) -> Int {
+  @live_in(index) - @is_retired[4 * index..4 * index + 4].count(flag => flag)
+}
 
 fn Plain.idle(self) -> List<Int> {
   [0, 1, 2, 3, 4].filter(index => @states[index] == :billed and @live_in(index) == 0)
 }
 
 fn Plain.choice(self) -> Int? {
-  for live in [3, 2, 1] {
+  for staying in [3, 2, 1, 0] {
     for index in 0..5 {
-      if @live_in(index) == live { return index }
+      if 0 < @live_in(index) < 4 and @staying_in(index) == staying { return index }
     }
   }
 
   @idle().first() else @states.find(:released)
+}
+
+// Fills the regions in turn, until it comes to one that's released or has only retired blocks.
+fn Plain.paid_for_blocks(self) -> Int {
+  var later = copy self, blocks = 0
+  while later.choice() is some(index) and @states[index] == :billed {
+    if @live_in(index) > 0 and @staying_in(index) == 0 { break }
+    blocks += 4 - @live_in(index)
+    later.is_live[4 * index..4 * index + 4].fill(true)
+  }
+
+  blocks
 }
 
 test "it agrees with the plain version" (steps: List<Step>) {
@@ -74,6 +101,17 @@ test "it agrees with the plain version" (steps: List<Step>) {
         space.free(run)
         plain.is_live[run.first..run.end].fill(false)
       }
+      :retire(pick) => if not held.is_empty() {
+        run = held.remove(Int(pick) % held.size)
+        space.retire(run)
+        plain.is_retired[run.first..run.end].fill(true)
+      }
+      :free_retired => {
+        space.free_retired()
+        for block in 0..20 {
+          if replace(edit plain.is_retired[block], false) { plain.is_live[block] = false }
+        }
+      }
       :start_discard(pick) => if plain.idle().get(pick % 2) is some(index) {
         space.start_discard(index)
         plain.states[index] = :discarding
@@ -85,8 +123,7 @@ test "it agrees with the plain version" (steps: List<Step>) {
     }
 
     expect space.idle_regions() == plain.idle()
-    expect space.paid_for_blocks()
-      == 4 * plain.states.count(state => state == :billed) - plain.is_live.count(flag => flag)
+    expect space.paid_for_blocks() == plain.paid_for_blocks()
     expect space.free_blocks() == plain.is_live.count(flag => not flag)
     expect space.used_regions == [0, 1, 2, 3, 4].count(index => plain.live_in(index) > 0)
   }
