@@ -294,6 +294,25 @@ test "a catalog whose files share a block is refused" {
   }
 }
 
+test "a catalog with a good checksum and a wrong number is refused, or else can be used" (
+  field: u8,
+  number: u64,
+) {
+  files: Map<Text, File> =
+    Map.of_pairs([("a.replay", four_blocks_at(20)), ("", four_blocks_at(30))])
+  var saved = catalog.encode(files), volume = Volume.open()
+  saved.store_le64(Int(field) * 8 % saved.size, number)
+  var books = Bookkeeping.format(edit volume)
+  books.save(edit volume, saved)
+  var fs = FileSystem.mount() catch MountError.damaged { return }
+  for name in fs.names() {
+    bytes = fs.read(name)
+    fs.append(name, "end")
+    fs.trim()
+    expect fs.read(name) == bytes + "end".bytes
+  }
+}
+
 test "after a change fails, nothing more is done until the disk is mounted again" {
   var fs = FileSystem.format()
   save(edit fs, "a", 1)
