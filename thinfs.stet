@@ -102,6 +102,8 @@ pub unique type FileSystem {
     file.buffer.is_empty() or (@buffered_files.has(name) and @has_changed)
   }
   claim every method { @volume.space.shape == old @volume.space.shape }
+  // No other call sends a discard, even by way of these two.
+  claim every pub method except [between_matches, trim] { Device.discard never called }
   // Only a call that fails stops it.
   claim every method {
     if succeeds { @failure == old @failure }
@@ -135,6 +137,8 @@ spec fn times_in_files(files: [MapEntry<Text, File>], block: Int) -> Int {
 // Starts an empty file system. Whatever the device held is lost.
 pub fn FileSystem.format(options: Options = Options {}) -> FileSystem fails Problem | DeviceError
     uses Device {
+  claim never uses Device.discard
+
   if Device.geometry().block_count() < bookkeeping.header_blocks.size() { fail Problem.full }
 
   var volume = Volume.open()
@@ -147,6 +151,8 @@ pub fn FileSystem.format(options: Options = Options {}) -> FileSystem fails Prob
 // since. Any other FileSystem on it mustn't be used again.
 pub fn FileSystem.mount(options: Options = Options {}) -> FileSystem fails MountError | DeviceError
     uses Device {
+  claim never uses Device.discard
+
   var volume = Volume.open()
   (books, saved) = Bookkeeping.load(edit volume)
   files = catalog.decode(saved, volume.space.shape.block_size) else fail MountError.damaged
