@@ -24,6 +24,9 @@ claim never uses Device.discard except [Volume.discard]
 // So does every write.
 claim never uses Device.write except [Volume.write]
 
+// New blocks are only taken by `allocate`, which has the claims about where they go.
+claim never uses Volume.occupy except [FileSystem.format, FileSystem.mount]
+
 // Retired blocks are only freed by saving a new catalog.
 claim never uses Volume.free_retired except [Bookkeeping.save]
 

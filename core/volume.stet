@@ -58,6 +58,11 @@ pub fn Volume.open() -> Volume {
     any Device.discards_in_flight() returned queued { Device.wait_for_discard.calls.size == queued }
   }
 
+  // Every claim about regions uses this shape, so it has to be the device's.
+  claim if succeeds {
+    any Device.geometry() returned shape { result.space.shape == shape }
+  }
+
   // An earlier user of the device may have left some, and there's no telling what they cover.
   for _ in 0..Device.discards_in_flight() { Device.wait_for_discard() }
   Volume { space: Space.new(Device.geometry(), index => Device.is_billed(index)) }
