@@ -261,6 +261,20 @@ test "a break doesn't move the catalog if it has no time, or would be blocked" {
   expect Device.meter.writes == writes_before and Device.meter.blocked == 0s
 }
 
+test "a break doesn't overrun its gap to move the catalog, if its sync took over half"
+    with Device = SimDisk.new(
+      Geometry { block_size: 64, region_blocks: 4, region_count: 32 },
+      Timing { per_request: 10ms, per_block: 0s },
+    ) {
+  var fs = with_a_hole_in_each_region(Options {})
+  fs.remove("old")
+
+  // The sync makes seven requests.
+  started = Device.now()
+  fs.between_matches(100ms)
+  expect Device.now() - started == 70ms
+}
+
 test "a new file isn't scattered among the blocks of one that has just been removed" {
   var fs = with_a_hole_in_each_region(Options { buffer_bytes: each(0, 1000) })
   for name in fs.names() { fs.remove(name) }
@@ -519,4 +533,38 @@ test "a disk is refused if it has no room for another catalog, since it could ne
       expect FileSystem.mount().read("a") == sample(1280, 5)
     }
   }
+}
+
+test "an append only syncs to save a region if that would free more than the catalog takes" {
+  // The catalog takes five blocks.
+  var fs = FileSystem.format()
+  (blocks, should_sync) = each((5, false), (6, true))
+  for number in 0..10 { fs.create("{number}") }
+  fs.append("0", sample(64 * blocks))
+  fs.sync()
+  fs.remove("0")
+  fs.append("1", sample(1000))
+  expect FileSystem.mount().names().has("0") != should_sync
+}
+
+test "a mount uses the options that it's given" {
+  _ = FileSystem.format()
+  var fs = FileSystem.mount(Options { batch_regions: 4, horizon: 0s, buffer_bytes: 0 })
+  fs.create("a")
+  fs.append("a", sample(2560))
+  fs.remove("a")
+  fs.between_matches(1s)
+  expect Device.meter.regions_discarded == 10 and Device.meter.discards == 3
+}
+
+test "growth is counted from a break, so refilling what a purge freed keeps nothing back" {
+  var fs = FileSystem.format()
+  save(edit fs, "archive", 12)
+  fs.between_matches(5s)
+  Device.advance(1h)
+  fs.remove("archive")
+  save(edit fs, "replay", 5)
+  fs.remove("replay")
+  fs.between_matches(5s)
+  expect fs.usage().idle_regions == 0
 }
