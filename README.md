@@ -45,7 +45,7 @@ demo/main.stet goes a little further. Always call a FileSystem with the device t
 
 | Option | Default | Meaning |
 |-|-|-|
-| `horizon` | 30m | A break keeps back as many empty regions as the most that the server grew by within this time. 0s keeps none. |
+| `horizon` | 30m | A break keeps back as many empty regions as the most that the server grew by within this time, counting from an earlier break. 0s keeps none. |
 | `batch_regions` | 16 | The most regions in one discard. If a match starts early, fewer shorten its longest wait, but block it for longer in all. |
 | `buffer_bytes` | 4 MiB | How many appended bytes are held in memory, over all the files. |
 
@@ -54,7 +54,8 @@ batches of 16 it's blocked for 0.95s in all, and at most 100ms at a time. With b
 3.6s and 25ms, since every discard pays for its own setup.
 
 A call fails with a `Problem` (`exists`, `missing` or `full`), and then no file has changed, or with
-a `DeviceError`. After a change fails with a `DeviceError`, mount the disk again.
+a `DeviceError`. After a change fails with a `DeviceError`, mount the disk again. Until then,
+`names`, `size_of` and `usage` may be wrong.
 
 `SimDisk` has its own clock (`advance`), a `meter` for the bill and the time blocked, and failures
 on demand (`fail_after`, `cut_power`). For another device, provide the port in device.stet, as
@@ -77,8 +78,9 @@ bench/main.stet simulates a day with 1 to 16 matches at a time, on regions of 4 
 
 On a 1 TiB device that takes no time (test/scale.stet), a small append takes about 35ns. With
 100,000 files and 500 GiB of replays, a sync takes 35ms, a mount 55ms, and the whole run 110 MB of
-memory. Each sync writes the whole catalog, so it isn't for every append. Freeing slows down in a
-region with very many holes: at worst 11us a block, with regions of 1 GiB and no buffer.
+memory. Each sync writes the whole catalog, so it isn't for every append. Freeing and mounting slow
+down in a region with very many holes. If two files take turns at each block of a region of 1 GiB,
+each takes about 3.5s for that region.
 
 ## What's proved, and what's tested
 The proofs are about which blocks and regions are used, and not about the bytes in them. They take
@@ -89,10 +91,10 @@ nothing else uses it. The numbers are those of the rules in NOTES.md.
 |-|-|-|
 | 1. Live blocks | A discard covers no block of any file, or of the bookkeeping. No block belongs to two of those, and a file writes only to its own blocks and to free ones. | That the right bytes go to those blocks, and read back. |
 | 2. Discards in flight | No block of a discard is handed out or written until the device has said that it's finished. A discard that fails stops the file system. A format or a mount first waits once for each discard that the device has left. | |
-| 3. Alignment | Only whole, aligned regions are discarded. | |
+| 3. Alignment | Only whole, aligned regions are discarded, of the size that the device gives. | |
 | 4. A trim | After one, the regions recorded as billed are exactly those with a block of a file or of the bookkeeping, and all the rest are recorded as released. A billed region only becomes released when its discard has finished. | That the device's bill agrees, which needs a format or a mount to read it rightly, and each block that's taken to be written. |
-| 5. Placement | No empty region is started while a partly used one has a free block, and none is billed while one that's billed, and isn't being discarded, has a free block. | That the fullest comes first, and that a call syncs to reuse removed files' blocks. |
-| 6. Breaks | Nothing but `between_matches` and `trim` sends a discard. The batches that are planned for a length of time fit in it, by the device's own estimate. | Working out how much of a break is left, so that its discards end in time, and which regions are kept back. |
+| 5. Placement | No empty region is started while a partly used one has a free block, and none is billed while one that's billed, and isn't being discarded, has a free block. | That the fullest comes first, that a call syncs to reuse removed files' blocks or to let their regions empty, and when the catalog is moved. So nothing is proved of how low the bill is. |
+| 6. Breaks | No call but `between_matches` and `trim` sends a discard, even by way of those two. The batches that are planned for a length of time fit in it, by the device's own estimate. | Working out how much of a break is left, so that its discards end in time, and which regions are kept back. |
 | 7. Power cuts | A sync leaves no append in memory. Saving a catalog writes only to free blocks and to the headers, and frees nothing until all of that has been flushed. | The rule itself, including that a saved file's blocks are kept until its removal is synced, and that a mount finds what was saved. |
 
 It's also proved that the running totals of the catalog's size and of the buffered appends match the
@@ -105,3 +107,5 @@ write is checked at run time, and it's a panic if there aren't.
 
 tests/model.tests runs random calls, failures and power cuts against a plain model. It checks all
 seven rules, each `full` and `usage()`, from the disk's own bytes and the requests that it gets.
+tests/harsh_disk.tests reads files back from a device that does the worst that its port allows, and
+test/importer.sh releases programs that import the package.

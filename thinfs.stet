@@ -2,7 +2,7 @@
 //
 // Call it inside `with Device = …`, and always with the device that it was made on. After a
 // change fails with a DeviceError, so does every later call that can, until the disk is mounted
-// again.
+// again. Until then, `names`, `size_of` and `usage` may be wrong.
 
 pub module
 
@@ -51,7 +51,8 @@ pub data Options {
   batch_regions: BatchSize = 16,
 
   // A break keeps back as many empty regions as the server grew by, at most, within this time,
-  // since they're likely to be written again soon. With 0s it keeps none.
+  // since they're likely to be written again soon. Growth is counted from what was in use at an
+  // earlier break, and dates from the break after it. With 0s it keeps none.
   horizon: Duration = 30m,
 
   // Appends are held in memory until they come to more than this, over all the files. Matches that

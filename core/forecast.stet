@@ -1,7 +1,7 @@
 // Estimates how many empty regions will soon be needed again. Discarding those would be wasted.
 //
 // It expects the near future to be like the recent past: if the number of used regions lately rose
-// by five, whether in one match or over several, five are worth keeping.
+// to five above what it was at a break, in one match or over several, five are worth keeping.
 
 // The time from one break to the next, with the regions that were used at its start and at most.
 pub data Period { ended: Duration, start: Int, peak: Int }
