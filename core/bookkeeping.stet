@@ -112,6 +112,7 @@ pub fn Bookkeeping.save(edit self, edit volume: Volume, catalog: [u8]) {
       volume.space.held(block) == (old volume).space.held(block) - times_in(@extents[..at], block)
     }
 
+    // The old catalog stays live, so the new one can't be given its blocks.
     invariant every block: Int {
       volume.space.is_live(block) == (old volume).space.is_live(block)
     }

@@ -305,6 +305,7 @@ pub fn Space.free(edit self, extent: Extent) {
   }
 
   for index in @shape.region_of(extent.first)..@shape.region_of(extent.end - 1) + 1 {
+    // Just the extent's blocks in the earlier regions have been freed.
     invariant every block: Int {
       @is_live(block)
         == ((old self).is_live(block)
