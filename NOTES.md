@@ -1,22 +1,8 @@
 # Notes
 
 ## Open questions about the spec
-- **Must files survive a restart?** The spec only speaks of "bookkeeping". I took that to mean a
-  catalog that's kept on the device, so a disk can be mounted again, even after a power cut.
-- **Is a removed file still "live"?** Here it is until the next sync, if an earlier sync saved it,
-  because a power cut would bring it back. That goes for all its blocks, even those appended since,
-  and until then they don't count as room in rule 5. A break and a trim both sync first.
-- **Which discards are "likely to be wasted"?** Those of as many empty regions as the server has
-  lately needed again. See `horizon` in README.md.
-- **Should live data be moved to empty a region?** The spec only steers new files, so nothing is
-  moved. One long-lived block keeps its region billed until new files fill the rest. It can be costly: a
-  replay of 3 MiB that fills the holes in 70 regions of 4 MiB keeps them all billed once the older
-  file there is removed, even if it was still in the buffer then. A break or a trim could move such
-  blocks, but it would take longer.
-- **Should a file's bytes have checksums?** They have none, so damage to them isn't noticed.
-- **What if the power is cut while a blank disk is formatted?** A mount may then say `damaged`, and
-  not `not_formatted`, so a server that only formats blank disks would stop. Another format mends
-  it. To avoid it, a format could write its first header in two steps.
+- **What if a break's moves take longer than the device estimated?** Rules 6 and 8 can then clash,
+  and I kept rule 6. The break sends only the discards that still fit, and later ones send the rest.
 
 ## Rules that must always hold
 1. A discard never covers a live block: I read back what I wrote, until I remove the file.
@@ -24,16 +10,43 @@
 3. Only whole, aligned regions are discarded.
 4. After a full trim, I'm billed for exactly the regions that hold live data or bookkeeping.
 5. I'm not billed for another region while a partly used one has room.
-6. Discards are sent only in a break or a trim, and a break sends only what should end in time.
-7. A power cut loses nothing that I synced.
+6. Discards are sent only in a break, a trim or a full pack, and a break sends only what should end
+   in time.
+7. Files survive a restart, and a power cut loses nothing that I synced.
+8. Packing always pays. When a call that moved files' blocks has succeeded and its discards have
+   ended, I'm billed for fewer regions than if it had moved none.
+9. Packing never changes a file's name, size or bytes, even if the power is cut or the device fails
+   partway.
+10. All that a break does after its first sync ends within its gap, on a device whose estimates are
+    right.
+11. Only a break or a full pack moves a file's blocks.
+12. After a full pack, I'm billed for at most one region more than the fewest that could hold the
+    live blocks, with the bookkeeping counted twice.
+13. Packing never fails for lack of room, and files can always be removed afterward.
 
 ## Other rules that a user would notice
+- A saved file that's removed stays live until the next sync. That goes for all its blocks, even
+  those appended since, and until then they don't count as room in rule 5.
+- The horizon decides which discards are likely to be wasted.
+- Files' bytes have no checksums, so damage to them isn't noticed.
+- A power cut in a blank disk's first format may leave it damaged. It then needs another format.
 - `create` and `append` sync by themselves if that may avoid a full disk or another billed region.
   So a change can become durable before it's synced. For the bill, they only do it if the removed
   files have more blocks than the catalog, and new blocks might otherwise go in a released region,
   or in one that only holds removed files.
-- A trim saves the catalog a second time if that leaves fewer regions in use. So does a break, if
-  over half of its gap is left and no discard is in flight. A short gap may be overrun by one save.
+- Packing empties the emptiest regions first, and never the one with the headers. Blocks move only
+  to regions that already hold live blocks, fullest first. The bookkeeping counts toward how full a
+  region is.
+- Regions are only emptied if the other used ones have room for their files' blocks and for a new
+  catalog. Moving a file can split it into more extents, so the catalog may grow.
+- Packing holds no more moved bytes at once than `buffer_bytes`, or one block if that's more.
+- Any device failure while packing stops the file system, even that of a read.
+- A break packs as much as fits in its gap, with the save and the discards that follow. Regions
+  that are already empty have first call on the time. It moves nothing while a discard is in
+  flight, and no file's blocks if that would only add to the regions that are kept back.
+- A trim saves the catalog a second time if that leaves fewer regions in use. A full pack and a
+  break do so for as long as it helps, before they move any file's blocks. A break does it even with
+  `pack_percent` at 0, but only in time that the empty regions' discards don't need.
 - A disk is full a little early. Room is kept for two catalogs, so that files can always be
   removed, and an append needs room as if each of its blocks were an extent of its own.
 - A write waits for a discard only if no other block is free, though the device may still block it.
