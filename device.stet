@@ -42,6 +42,25 @@ pub data DiscardCost { setup: Duration = 20ms, per_region: Duration = 5ms }
 
 pub fn DiscardCost.time_for(self, regions: Int) -> Duration { @setup + @per_region * regions }
 
+// How long one read or one write takes.
+pub data TransferCost { setup: Duration, per_block: Duration } where setup >= 0s and per_block >= 0s
+
+// The time for this many requests, which have this many blocks between them.
+pub fn TransferCost.time_for(self, requests: Int, blocks: Int) -> Duration {
+  @setup * requests + @per_block * blocks
+}
+
+// How long the other requests take, when no discard is in flight.
+pub data IoCost { reading: TransferCost, writing: TransferCost, flush: Duration } where flush >= 0s
+
+// For a device that takes as long to read as to write, and whose flush is one more request.
+pub fn IoCost.uniform(per_request: Duration, per_block: Duration) -> IoCost {
+  require per_request >= 0s, per_block >= 0s
+
+  transfer = TransferCost { setup: per_request, per_block }
+  IoCost { reading: transfer, writing: transfer, flush: per_request }
+}
+
 pub data DeviceError { reason: Text }
 
 DeviceError is Shown {
@@ -51,6 +70,7 @@ DeviceError is Shown {
 pub port Device {
   geometry() readonly -> Geometry
   discard_cost() readonly -> DiscardCost
+  io_cost() readonly -> IoCost
 
   // The time since any fixed moment. It never goes back.
   now() readonly -> Duration

@@ -7,7 +7,7 @@
 pub module
 
 import random
-import ./device { Device, DeviceError, DiscardCost, Extent, Geometry }
+import ./device { Device, DeviceError, DiscardCost, Extent, Geometry, IoCost }
 
 pub data Timing {
   // What any read, write or flush takes, and what each of its blocks adds.
@@ -182,6 +182,7 @@ fn read_stored(stored: [u8], offset: Int, edit bytes: [u8]) {
 pub SimDisk is Device {
   fn geometry(self) -> Geometry { @shape }
   fn discard_cost(self) -> DiscardCost { @timing.discard }
+  fn io_cost(self) -> IoCost { IoCost.uniform(@timing.per_request, @timing.per_block) }
   fn now(self) -> Duration { @time }
   fn is_billed(self, region: Int) -> Bool { not @regions[region].bytes.is_empty() }
   fn discards_in_flight(self) -> Size { @queue.size }

@@ -75,3 +75,14 @@ test "requests fail from the chosen one on, until the disk recovers" {
   Device.recover()
   expect read_block(0) == [u8(1); 64]
 }
+
+test "reads, writes and flushes take as long as the disk estimates"
+    with Device = SimDisk.new(Geometry { block_size: 64, region_blocks: 2, region_count: 4 }) {
+  cost = Device.io_cost()
+  Device.write(1, [u8(7); 192])
+  expect Device.now() == 112us and cost.writing.time_for(1, 3) == 112us
+  for block in [1, 2] { _ = read_block(block) }
+  expect Device.now() == 320us and cost.reading.time_for(2, 2) == 208us
+  Device.flush()
+  expect Device.now() == 420us and cost.flush == 100us
+}

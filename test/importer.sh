@@ -32,7 +32,7 @@ import local/thinfs/sim_disk { SimDisk }
 type Counter { writes: Int = 0 }
 
 Counter is Device {
-  forward geometry, discard_cost, now, is_billed, read, flush
+  forward geometry, discard_cost, io_cost, now, is_billed, read, flush
   forward discard, discards_in_flight, wait_for_discard
 
   fn write(edit self, first: Int, bytes: [u8]) fails DeviceError {

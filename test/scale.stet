@@ -2,7 +2,7 @@
 // recorded 50 at a time. It prints how long each part takes, and panics at a wrong result.
 
 import thinfs { FileSystem }
-import thinfs/device { Device, DeviceError, DiscardCost, Extent, Geometry }
+import thinfs/device { Device, DeviceError, DiscardCost, Extent, Geometry, IoCost }
 
 const shape = Geometry { block_size: 4096, region_blocks: 1024, region_count: 1 << 18 }
 const file_count = 100_000
@@ -15,6 +15,7 @@ type SparseDisk { billed: Set<Int> = Set(), blocks: Map<Int, List<u8>> = Map() }
 SparseDisk is Device {
   fn geometry(self) -> Geometry { shape }
   fn discard_cost(self) -> DiscardCost { DiscardCost {} }
+  fn io_cost(self) -> IoCost { IoCost.uniform(0s, 0s) }
   fn now(self) -> Duration { 0s }
   fn is_billed(self, region: Int) -> Bool { @billed.has(region) }
   fn discards_in_flight(self) -> Size { 0 }

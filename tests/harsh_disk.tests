@@ -3,7 +3,7 @@
 // discard scrambles its regions at once and ends at any time, and nothing reads as zeros.
 
 import random { Rng }
-import ../device { Device, DeviceError, DiscardCost, Extent, Geometry }
+import ../device { Device, DeviceError, DiscardCost, Extent, Geometry, IoCost }
 import ../thinfs { FileSystem, Options, Problem }
 
 type HarshDisk {
@@ -44,6 +44,7 @@ fn HarshDisk.cut_power(edit self) {
 HarshDisk is Device {
   fn geometry(self) -> Geometry { @shape }
   fn discard_cost(self) -> DiscardCost { DiscardCost { setup: 0s, per_region: 0s } }
+  fn io_cost(self) -> IoCost { IoCost.uniform(0s, 0s) }
   fn now(self) -> Duration { -1h }
   fn is_billed(self, region: Int) -> Bool { @billed.has(region) }
   fn discards_in_flight(self) -> Size { @queue.size }

@@ -46,7 +46,7 @@ pub fn Watcher.note_removal(edit self, name: Str, fs: FileSystem, disk: SimDisk)
 type ReadLog { blocks: Set<Int> = Set() }
 
 ReadLog is Device {
-  forward geometry, discard_cost, now, is_billed, write, flush
+  forward geometry, discard_cost, io_cost, now, is_billed, write, flush
   forward discard, discards_in_flight, wait_for_discard
 
   fn read(edit self, first: Int, edit bytes: [u8]) fails DeviceError {
@@ -84,7 +84,8 @@ fn Watcher.check_placement(self, block: Int) {
 }
 
 pub Watcher is Device {
-  forward geometry, discard_cost, now, is_billed, read, flush, discards_in_flight, wait_for_discard
+  forward geometry, discard_cost, io_cost, now, is_billed, read, flush
+  forward discards_in_flight, wait_for_discard
 
   fn write(edit self, first: Int, bytes: [u8]) fails DeviceError {
     for block in first..first + bytes.size / 64 {
