@@ -10,6 +10,7 @@ import ./core/bookkeeping { Bookkeeping }
 import ./core/catalog
 import ./core/file { File }
 import ./core/forecast { Forecast, Period }
+import ./core/rehearsal { Rehearsal }
 import ./core/schedule
 import ./core/volume { Volume, has_region }
 import ./device { Device, DeviceError }
@@ -362,8 +363,8 @@ pub fn FileSystem.between_matches(edit self, gap: Duration) fails DeviceError us
   deadline = Device.now() + gap
   @sync()
 
-  // This is another save, so it may take as long again, and any discard would block it.
-  if deadline - Device.now() > gap / 2 and @volume.unfinished().is_empty() { @pack_catalog() }
+  // Any discard that's in flight would block the reads and writes.
+  if Device.now() < deadline and @volume.unfinished().is_empty() { @pack_until(deadline) }
 
   cost = Device.discard_cost()
   var time = deadline - Device.now()
@@ -377,6 +378,36 @@ pub fn FileSystem.between_matches(edit self, gap: Duration) fails DeviceError us
 
     @discard(idle.split_off(idle.size - size))
   }
+}
+
+// Moves what there's time for, after the discards of the regions that are already empty.
+fn FileSystem.pack_until(edit self, deadline: Duration) {
+  proved require @failure is none and not @has_changed
+  claim if succeeds { not @has_changed }
+
+  while @books.is_worth_moving(@volume.space) {
+    if not @has_time_to_save(deadline) { return }
+    @save()
+  }
+}
+
+fn FileSystem.has_time_to_save(self, deadline: Duration) -> Bool {
+  space = @volume.space
+  trial = Rehearsal.new(space, rehearsal.fullest_first(space, @books))
+  work = trial.time_to_save(@books.block_count, Device.io_cost())
+  @has_time_for(work, @discards_that_fit(@spare_regions(), deadline), deadline)
+}
+
+// How many of these regions could be discarded in time, if nothing else were done.
+fn FileSystem.discards_that_fit(self, regions: Int, deadline: Duration) -> Int {
+  time = deadline - Device.now()
+  schedule.batches_within(time, regions, @options.batch_regions, Device.discard_cost()).sum()
+}
+
+// Whether this work, and then the discards of this many regions, would end in time.
+fn FileSystem.has_time_for(self, work: Duration, regions: Size, deadline: Duration) -> Bool {
+  discards = schedule.time_for(regions, @options.batch_regions, Device.discard_cost())
+  work + discards <= deadline - Device.now()
 }
 
 fn FileSystem.discard(edit self, regions: [Size]) {
@@ -403,11 +434,21 @@ fn FileSystem.discard(edit self, regions: [Size]) {
 
 // Ends the period since the last break, and returns how many idle regions to keep.
 fn FileSystem.update_forecast(edit self) -> Int {
-  space = @volume.space
-  period = Period { ended: Device.now(), start: space.used_at_start, peak: space.used_at_peak }
-  @forecast.record(period, @options.horizon)
+  @forecast.record(@period_so_far(), @options.horizon)
   @volume.start_period()
   @forecast.regions_needed()
+}
+
+// How many more regions are idle than a break would now keep back. It's negative if too few are.
+fn FileSystem.spare_regions(self) -> Int {
+  var updated = copy @forecast
+  updated.record(@period_so_far(), @options.horizon)
+  @volume.space.idle_count() - updated.regions_needed()
+}
+
+fn FileSystem.period_so_far(self) -> Period {
+  space = @volume.space
+  Period { ended: Device.now(), start: space.used_at_start, peak: space.used_at_peak }
 }
 
 // Syncs, discards every empty region, and waits until that's done. The device then bills for

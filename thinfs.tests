@@ -275,6 +275,30 @@ test "a break doesn't overrun its gap to move the catalog, if its sync took over
   expect Device.now() - started == 70ms
 }
 
+test "a break with nothing to sync moves the catalog just if that ends within its gap"
+    with Device = SimDisk.new(Geometry { block_size: 64, region_blocks: 4, region_count: 32 }) {
+  var fs = with_a_hole_in_each_region(Options {})
+  fs.remove("old")
+  fs.sync()
+
+  // The save makes four writes of one block each, and three flushes.
+  (gap, lasts) = each((1us, 0s), (715us, 0s), (716us, 716us))
+  started = Device.now()
+  fs.between_matches(gap)
+  expect Device.now() - started == lasts
+}
+
+test "a break doesn't move the catalog in time that an empty region's discard needs"
+    with Device = SimDisk.new(Geometry { block_size: 64, region_blocks: 4, region_count: 32 }) {
+  var fs = with_a_hole_in_each_region(Options { horizon: 0s })
+  fs.remove("old")
+  fs.sync()
+  (gap, writes) = each((30ms, 0), (31ms, 4))
+  writes_before = Device.meter.writes
+  fs.between_matches(gap)
+  expect Device.meter.regions_discarded == 2 and Device.meter.writes == writes_before + writes
+}
+
 test "a new file isn't scattered among the blocks of one that has just been removed" {
   var fs = with_a_hole_in_each_region(Options { buffer_bytes: each(0, 1000) })
   for name in fs.names() { fs.remove(name) }

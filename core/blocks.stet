@@ -37,6 +37,9 @@ pub fn Blocks.is_empty(self) -> Bool {
   @holes.size == 1 and @holes[0] == @whole
 }
 
+// The one that would be filled first comes last.
+pub fn Blocks.hole_sizes(self) -> List<Int> { @holes.map(hole => hole.size()) }
+
 // Makes a run of at most `wanted` free blocks live. It uses the last hole, which is the cheapest to
 // remove, and is often the rest of the run that the same file was last given.
 pub fn Blocks.allocate(edit self, wanted: Int) -> Extent {

@@ -5,7 +5,7 @@
 // blocks starts with the number of the next.
 
 import crc { crc32 }
-import ../device { Device, DeviceError, Extent }
+import ../device { Device, DeviceError, Extent, Geometry, IoCost }
 import ./space { Space, times_in }
 import ./volume { Volume }
 
@@ -41,14 +41,27 @@ pub fn blocks_for(catalog_size: Int, block_size: Int) -> Int {
   catalog_size.ceil_div(block_size - link_size)
 }
 
+// The longest that `save` takes, if the catalog's blocks are in this many runs.
+pub fn time_to_save(blocks: Int, runs: Int, cost: IoCost) -> Duration {
+  // A last block that isn't full is written by itself, and so is each header.
+  headers = header_blocks.size()
+  writes = min(runs + 1, blocks) + headers
+  cost.writing.time_for(writes, blocks + headers) + cost.flush * (1 + headers)
+}
+
+pub fn Bookkeeping.catalog_blocks_by_region(self, shape: Geometry) -> Map<Int, Int> {
+  var counts = Map<Int, Int>()
+  for extent in @extents {
+    for block in extent.first..extent.end { counts.increment(shape.region_of(block)) }
+  }
+
+  counts
+}
+
 // Whether saving the same catalog again, just after a sync, would leave fewer regions in use. It
 // might leave more, since the new copy can't have the old one's blocks.
 pub fn Bookkeeping.is_worth_moving(self, space: Space) -> Bool {
-  var held = Map<Int, Int>()
-  for extent in @extents {
-    for block in extent.first..extent.end { held.increment(space.shape.region_of(block)) }
-  }
-
+  held = @catalog_blocks_by_region(space.shape)
   size = space.shape.region_blocks
   own = held.keys().filter(index => space.regions[index].blocks.live == held[index]).sorted()
   own_room = own.map(index => size - held[index]).filter(room => room > 0)

@@ -25,3 +25,10 @@ pub fn batches_within(time: Duration, regions: Int, largest: Int, cost: DiscardC
 
   sizes
 }
+
+// How long it takes to discard this many regions, in batches of at most `largest`.
+pub fn time_for(regions: Size, largest: Int, cost: DiscardCost) -> Duration {
+  require largest >= 1
+
+  cost.setup * regions.ceil_div(largest) + cost.per_region * regions
+}

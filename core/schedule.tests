@@ -20,4 +20,5 @@ test "the batches fit, and one more region wouldn't" (ms: u8, regions: u8, setup
   expect sizes.all(size => 1 <= size <= 3) and sizes.size == sent.ceil_div(3)
   expect sent <= regions and ms_for[sent] <= ms
   expect sent == regions or ms_for[sent + 1] > ms
+  expect time_for(sent, 3, cost) == ms_for[sent] * 1ms
 }

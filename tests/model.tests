@@ -45,6 +45,10 @@ type Model {
 
 // Takes a step that wasn't refused.
 fn Model.apply(edit self, step: Step) {
+  if step is :create(_) | :remove(_) or (step is :append(_, added) and not added.is_empty()) {
+    @watcher.saves_since_change = 0
+  }
+
   match step {
     :create(name) => @files[name] = []
     :append(name, bytes) => @files[name].extend(bytes)
@@ -73,7 +77,7 @@ fn take_step(edit fs: FileSystem, edit model: Model, edit disk: SimDisk, step: S
   if step is :remove(name) and model.files.has(name) { model.watcher.note_removal(name, fs, disk) }
   deadline = disk.time + if step is :between_matches(gap) { gap } else { 0s }
   discards_before = disk.meter.discards
-  halfway = disk.time + (deadline - disk.time) / 2
+  saves_once_synced = max(model.watcher.saves_since_change, 1)
   was_quiet = with Device = edit disk { Device.discards_in_flight() == 0 }
   var refusal: Problem? = none
   with Device = edit disk {
@@ -100,12 +104,21 @@ fn take_step(edit fs: FileSystem, edit model: Model, edit disk: SimDisk, step: S
 
   if disk.meter.discards > discards_before and step is not :trim {
     expect step is :between_matches(_)
-    expect_discards_end_by(deadline, disk)
+    expect is_quiet_by(deadline, disk)
   }
 
-  if step is :trim or (step is :between_matches(_) and was_quiet and disk.time < halfway) {
-    expect_catalog_packed(disk)
+  if step is :trim { expect_catalog_packed(disk) }
+  if step is :between_matches(_) {
+    expect disk.time <= deadline or model.watcher.saves_since_change == saves_once_synced
+    if was_quiet and had_time_to_save(deadline, disk) { expect_catalog_packed(disk) }
   }
+}
+
+// Whether a break's discards left time for one more save, even at a request for each block.
+fn had_time_to_save(deadline: Duration, disk: SimDisk) -> Bool {
+  blocks = on_disk.last_synced(on_disk.image_of(disk)).catalog_blocks.size + 2
+  latest = deadline - disk.timing.per_request * (blocks + 3) - disk.timing.per_block * blocks
+  is_quiet_by(latest, disk)
 }
 
 // Reads a copy of the disk once its discards have all taken effect. The real one keeps them.
@@ -127,11 +140,12 @@ fn expect_full(files: Files, disk: SimDisk, blocks: Int, catalog_bytes: Int) {
   expect 2 + data_blocks + 2 * catalog_blocks > disk.shape.block_count()
 }
 
-fn expect_discards_end_by(deadline: Duration, disk: SimDisk) {
-  expect disk.time <= deadline
+// Whether the last call has returned by then, and every discard has ended.
+fn is_quiet_by(deadline: Duration, disk: SimDisk) -> Bool {
+  if disk.time > deadline { return false }
   var later = copy disk
   later.advance(deadline - disk.time)
-  with Device = edit later { expect Device.discards_in_flight() == 0 }
+  with Device = edit later { Device.discards_in_flight() == 0 }
 }
 
 // Expects that the catalog keeps no region billed by itself, if a copy would fit in the others.

@@ -13,6 +13,9 @@ pub type Watcher {
 
   // Discarded since they were last written. One that's still billed has its discard in flight.
   discarded: Set<Int> = Set(),
+
+  // How often the catalog has been saved since a file was last changed.
+  pub saves_since_change: Int = 0,
 }
 
 // For a disk that has just been formatted or mounted.
@@ -27,6 +30,7 @@ fn Watcher.note_sync(edit self) {
   synced = on_disk.last_synced(@image)
   @live = Set.of(synced.blocks)
   @saved_files = Set.of(synced.file_sizes.keys())
+  @saves_since_change += 1
 }
 
 // Call this just before a file is removed. Its blocks are freed at once, unless a sync has saved
