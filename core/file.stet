@@ -1,6 +1,6 @@
 // Where one file's bytes are, and how they're written and read.
 
-import ../device { BlockSize, Device, DeviceError, Extent }
+import ../device { BlockSize, Device, DeviceError, Extent, Geometry }
 import ./space { times_in }
 import ./volume { Volume }
 
@@ -140,8 +140,14 @@ fn File.store(edit self, edit volume: Volume, bytes: [u8]) {
   claim if succeeds { @stored == old @stored + bytes.size }
   claim volume.space.shape == old volume.space.shape
 
+  @add_blocks(edit volume, bytes[@fill_last_block(volume, bytes)..])
+  @stored += bytes.size
+}
+
+// Writes the bytes to new blocks, and puts those after the file's others.
+fn File.add_blocks(edit self, edit volume: Volume, bytes: [u8]) {
   block_size = volume.space.shape.block_size
-  var rest = bytes[@fill_last_block(volume, bytes)..]
+  var rest = bytes
   extents = volume.allocate(rest.size.ceil_div(block_size))
   for at, extent in extents {
     invariant every block: Int {
@@ -153,8 +159,6 @@ fn File.store(edit self, edit volume: Volume, bytes: [u8]) {
     @add_extent(extent)
     rest = rest[part.size..]
   }
-
-  @stored += bytes.size
 }
 
 // Adds as many of the bytes as fit in the last block, and returns their number.
@@ -172,6 +176,48 @@ fn File.fill_last_block(self, volume: Volume, bytes: [u8]) -> Size {
   block[used..used + added.size].copy_from(added)
   volume.write(last, block)
   added.size
+}
+
+// Copies its blocks out of the regions that are being emptied, at most `chunk` at a time, and
+// returns their number. The old ones are retired, since the saved catalog still points to them.
+pub fn File.move_out(edit self, edit volume: Volume, chunk: Int) -> Int {
+  proved require @is_held_in(volume)
+
+  shape = volume.space.shape
+  var moved = 0
+  for piece in replace(edit @pieces, []) {
+    for run in split_by_region(piece.extent, shape) {
+      if volume.space.regions[shape.region_of(run.first)].is_emptying {
+        @add_copy(edit volume, run, chunk)
+        volume.retire(run)
+        moved += run.size()
+      } else {
+        @add_extent(run)
+      }
+    }
+  }
+
+  moved
+}
+
+// Adds new blocks to the file, with the same bytes as this run's.
+fn File.add_copy(edit self, edit volume: Volume, run: Extent, chunk: Int) {
+  for first in run.first..run.end by chunk {
+    var bytes = List.filled(min(chunk, run.end - first) * volume.space.shape.block_size, u8(0))
+    Device.read(first, edit bytes)
+    @add_blocks(edit volume, bytes)
+  }
+}
+
+pub fn split_by_region(extent: Extent, shape: Geometry) -> List<Extent> {
+  var runs = List<Extent>(), first = extent.first
+  while first < extent.end {
+    end = min(extent.end, shape.extent_of(shape.region_of(first)).end)
+    runs.push(Extent { first, end })
+    first = end
+  }
+
+  runs
 }
 
 fn File.add_extent(edit self, extent: Extent) {

@@ -14,6 +14,9 @@ pub type Region {
 
   // How many of its live blocks are retired.
   retired: Int = 0,
+
+  // Whether packing is moving its files' blocks out.
+  pub readonly is_emptying: Bool = false,
 }
   // A region that's released, or is being discarded, has no live block.
   claim @state == :billed or @blocks.is_empty()
@@ -27,6 +30,7 @@ fn Region.rank(self) -> u32 {
     :released => 1
     :billed if @blocks.is_full() => 0
     :billed if @blocks.is_empty() => 2
+    :billed if @is_emptying => 3
     :billed => 3 + u32(@blocks.live - @retired)
   }
 }
@@ -353,6 +357,14 @@ fn Space.count_retired(edit self, extent: Extent, sign: Int) {
     region.retired += sign * extent.overlap(region.blocks.whole).size()
     @draining_room += room_if_draining(@shape, region.blocks.live, region.retired)
     @finder.update(index, region)
+  }
+}
+
+// While regions are being emptied, they rank as if none of their blocks were staying.
+pub fn Space.set_emptying(edit self, regions: [Int], is_emptying: Bool) {
+  for index in regions {
+    @regions[index].is_emptying = is_emptying
+    @finder.update(index, @regions[index])
   }
 }
 

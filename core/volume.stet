@@ -120,6 +120,10 @@ pub fn Volume.retire(edit self, extent: Extent) {
   @space.retire(extent)
 }
 
+pub fn Volume.set_emptying(edit self, regions: [Int], is_emptying: Bool) {
+  @space.set_emptying(regions, is_emptying)
+}
+
 pub fn Volume.free_retired(edit self) { @space.free_retired() }
 pub fn Volume.start_period(edit self) { @space.start_period() }
 

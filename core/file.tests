@@ -1,0 +1,36 @@
+import ./helpers { sample, small_disk }
+
+with Device = small_disk(8)
+
+fn extent(first: Int, end: Int) -> Extent { Extent { first, end } }
+
+// A file whose last block is ten bytes short.
+fn file_at(edit volume: Volume, extents: [Extent]) -> File {
+  size = extents.sum(run => run.size()) * 64 - 10
+  file = File.from_saved(size, extents, 64) else panic("the size fits the extents")
+  expect file.occupy(edit volume)
+  for run in extents { Device.write(run.first, sample(run.size() * 64, run.first)) }
+  file
+}
+
+test "blocks leave the regions that are being emptied, even for an emptier one" {
+  var volume = Volume.open()
+  expect volume.occupy(extent(28, 29))
+  var file = file_at(edit volume, [extent(5, 12)])
+  bytes = file.read(0, file.size(), 64)
+  volume.set_emptying([1], true)
+  (chunk, writes) = each((1, 3), (2, 2), (9, 1))
+  writes_before = Device.meter.writes
+  expect file.move_out(edit volume, chunk) == 3 and Device.meter.writes == writes_before + writes
+  expect file.pieces.map(piece => piece.extent) == [extent(29, 32), extent(8, 12)]
+  expect file.read(0, file.size(), 64) == bytes and volume.space.retired == [extent(5, 8)]
+}
+
+test "pieces that end up side by side are joined" {
+  var volume = Volume.open()
+  var file = file_at(edit volume, [extent(4, 5), extent(11, 13), extent(21, 22)])
+  bytes = file.read(0, file.size(), 64)
+  volume.set_emptying([2, 3, 5], true)
+  expect file.move_out(edit volume, 9) == 3 and file.read(0, file.size(), 64) == bytes
+  expect file.pieces == [Piece { start: 0, extent: extent(4, 8) }]
+}
