@@ -10,12 +10,13 @@ import ./core/bookkeeping { Bookkeeping }
 import ./core/catalog
 import ./core/file { File }
 import ./core/forecast { Forecast, Period }
+import ./core/packing
 import ./core/rehearsal { Rehearsal }
 import ./core/schedule
 import ./core/volume { Volume, has_region }
 import ./device { Device, DeviceError }
 
-// Nothing but a break or a trim sends a discard.
+// Nothing but a break or a trim sends a discard. A full pack ends with a trim.
 claim never uses Device.discard except [FileSystem.between_matches, FileSystem.trim]
 
 // Every discard goes through the functions that have the claims about what it may cover.
@@ -73,6 +74,9 @@ pub data Usage {
 
   // This leaves out the appends that are still in memory.
   live_blocks: Int,
+
+  // The files' blocks that packing has moved, since the format or the mount.
+  moved_blocks: Int,
 }
 
 // A copy would hand out the same blocks a second time, so there can't be one.
@@ -91,6 +95,7 @@ pub unique type FileSystem {
   blocks_owed: Int = 0,
   has_changed: Bool = false,
   forecast: Forecast = Forecast.new(),
+  moved_blocks: Int = 0,
   failure: DeviceError? = none,
 }
   // Each block of a file or of the bookkeeping is live, and belongs to nothing else. Every other
@@ -107,8 +112,8 @@ pub unique type FileSystem {
     file.buffer.is_empty() or (@buffered_files.has(name) and @has_changed)
   }
   claim every method { @volume.space.shape == old @volume.space.shape }
-  // No other call sends a discard, even by way of these two.
-  claim every pub method except [between_matches, trim] { Device.discard never called }
+  // No other call sends a discard, even by way of these three.
+  claim every pub method except [between_matches, trim, pack] { Device.discard never called }
   // Only a call that fails stops it.
   claim every method {
     if succeeds { @failure == old @failure }
@@ -355,6 +360,42 @@ fn FileSystem.pack_catalog(edit self) {
   if @books.is_worth_moving(@volume.space) { @save() }
 }
 
+// Moves every file's blocks out of these regions, and then saves, which frees the old ones.
+fn FileSystem.empty_regions(edit self, regions: [Int]) {
+  proved require @failure is none and not @has_changed
+  claim if succeeds { not @has_changed }
+
+  @has_changed = true
+  @volume.set_emptying(regions, true)
+  for name in @files_to_move() { @move_out(name) }
+  @volume.set_emptying(regions, false)
+  @save()
+}
+
+fn FileSystem.files_to_move(self) -> List<Text> {
+  var names = List<Text>()
+  for name, file in @files {
+    if file.has_blocks_to_move(@volume.space) { names.push(name) }
+  }
+
+  names
+}
+
+fn FileSystem.move_out(edit self, name: Str) {
+  proved require @failure is none and @has_changed
+
+  chunk = @blocks_per_move()
+  edit file = @files[name]
+  pieces_before = file.pieces.size
+  moved = file.move_out(edit @volume, chunk) catch e { fail stop(edit @failure, e) }
+  @catalog_size += (file.pieces.size - pieces_before) * catalog.bytes_per_extent
+  @moved_blocks += moved
+}
+
+fn FileSystem.blocks_per_move(self) -> Int {
+  max(@options.buffer_bytes / @volume.space.shape.block_size, 1)
+}
+
 // Call this when no match is running, and the next starts in `gap`. It syncs, however short the gap
 // is. Then, of the discards that aren't likely to be wasted, it sends as many as the device expects
 // to finish in time, and doesn't wait for them. Keep calling it now and then while the server is
@@ -484,6 +525,15 @@ pub fn FileSystem.trim(edit self) fails DeviceError uses Device {
   }
 }
 
+// Syncs, packs regions however full they are, and trims. The device then bills for at most one
+// region more than the fewest that could hold the live blocks, with the bookkeeping counted twice.
+pub fn FileSystem.pack(edit self) fails DeviceError uses Device {
+  @sync()
+  while @books.is_worth_moving(@volume.space) { @save() }
+  while packing.choose(@volume.space, @books, @files) is some(regions) { @empty_regions(regions) }
+  @trim()
+}
+
 pub fn FileSystem.usage(self) -> Usage uses Device {
   space = @volume.space
   idle_regions = space.idle_count()
@@ -497,6 +547,7 @@ pub fn FileSystem.usage(self) -> Usage uses Device {
       - idle_regions
       - discarding_regions,
     live_blocks: space.live_blocks,
+    moved_blocks: @moved_blocks,
   }
 }
 

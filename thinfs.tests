@@ -73,6 +73,7 @@ test "a trim releases the empty regions in batches, and leaves the others" {
     discarding_regions: 0,
     released_regions: 28,
     live_blocks: 11,
+    moved_blocks: 0,
   }
 }
 
@@ -363,6 +364,7 @@ test "after a change fails, nothing more is done until the disk is mounted again
   expect fs.remove("a") fails DeviceError { .. }
   expect fs.between_matches(1s) fails DeviceError { .. }
   expect fs.trim() fails DeviceError { .. }
+  expect fs.pack() fails DeviceError { .. }
   expect FileSystem.mount().names() == []
 }
 

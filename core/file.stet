@@ -1,7 +1,7 @@
 // Where one file's bytes are, and how they're written and read.
 
 import ../device { BlockSize, Device, DeviceError, Extent, Geometry }
-import ./space { times_in }
+import ./space { Space, times_in }
 import ./volume { Volume }
 
 // `start` is the number of the file's blocks that come before this extent.
@@ -178,6 +178,12 @@ fn File.fill_last_block(self, volume: Volume, bytes: [u8]) -> Size {
   added.size
 }
 
+pub fn File.has_blocks_to_move(self, space: Space) -> Bool {
+  @pieces.any(piece => {
+    split_by_region(piece.extent, space.shape).any(run => space.should_move(run.first))
+  })
+}
+
 // Copies its blocks out of the regions that are being emptied, at most `chunk` at a time, and
 // returns their number. The old ones are retired, since the saved catalog still points to them.
 pub fn File.move_out(edit self, edit volume: Volume, chunk: Int) -> Int {
@@ -187,7 +193,7 @@ pub fn File.move_out(edit self, edit volume: Volume, chunk: Int) -> Int {
   var moved = 0
   for piece in replace(edit @pieces, []) {
     for run in split_by_region(piece.extent, shape) {
-      if volume.space.regions[shape.region_of(run.first)].is_emptying {
+      if volume.space.should_move(run.first) {
         @add_copy(edit volume, run, chunk)
         volume.retire(run)
         moved += run.size()

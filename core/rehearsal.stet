@@ -30,6 +30,7 @@ pub type Rehearsal {
 
   // The next hole to be filled is the last one of the last target.
   targets: List<Target>,
+  pub readonly holes_filled: Int = 0,
 }
 
 // These regions will be filled in turn, and then empty ones.
@@ -42,6 +43,9 @@ pub fn Rehearsal.new(space: Space, regions: [PartlyUsed]) -> Rehearsal {
   Rehearsal { region_blocks: space.shape.region_blocks, targets }
 }
 
+// The free blocks that are left in the partly used regions.
+pub fn Rehearsal.room(self) -> Int { @targets.sum(target => @region_blocks - target.region.live) }
+
 // Returns how many runs the blocks would be in. It counts a run again in each region that it's in.
 pub fn Rehearsal.allocate(edit self, blocks: Int) -> Int {
   var runs = 0, wanted = blocks
@@ -49,7 +53,7 @@ pub fn Rehearsal.allocate(edit self, blocks: Int) -> Int {
     edit target = @targets.last() else break
     hole = target.holes.pop() else panic("a full region is still a target")
     taken = min(hole, wanted)
-    if taken < hole { target.holes.push(hole - taken) }
+    if taken < hole { target.holes.push(hole - taken) } else { @holes_filled += 1 }
     target.region.live += taken
     if target.holes.is_empty() { _ = @targets.pop() }
     wanted -= taken

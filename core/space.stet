@@ -16,7 +16,7 @@ pub type Region {
   retired: Int = 0,
 
   // Whether packing is moving its files' blocks out.
-  pub readonly is_emptying: Bool = false,
+  is_emptying: Bool = false,
 }
   // A region that's released, or is being discarded, has no live block.
   claim @state == :billed or @blocks.is_empty()
@@ -367,6 +367,8 @@ pub fn Space.set_emptying(edit self, regions: [Int], is_emptying: Bool) {
     @finder.update(index, @regions[index])
   }
 }
+
+pub fn Space.should_move(self, block: Int) -> Bool { @regions[@shape.region_of(block)].is_emptying }
 
 // Keeps an idle region from being used, until `finish_discard`.
 pub fn Space.start_discard(edit self, index: Int) {

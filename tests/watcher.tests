@@ -69,6 +69,7 @@ pub fn Watcher.usage(self, disk: SimDisk) -> Usage {
     discarding_regions: empty.count(region => @discarded.has(region)),
     released_regions: disk.shape.region_count - disk.billed_count,
     live_blocks: @live.size,
+    moved_blocks: 0,
   }
 }
 

@@ -1,0 +1,123 @@
+// Chooses the regions that one round of packing empties, which are called its sources.
+//
+// Their files' blocks and the new catalog all have to fit in the other used regions. So a round
+// never runs out of room or starts a region, and leaves one fewer in use for each source. The
+// catalog grows by fewer blocks than were moved, so the sources leave room for the next one.
+
+import ./bookkeeping { Bookkeeping }
+import ./catalog
+import ./file { File, split_by_region }
+import ./rehearsal { PartlyUsed, Rehearsal }
+import ./space { Space }
+
+// A file's blocks that lie side by side in one candidate. `place` is that candidate's.
+data Run { place: Int, blocks: Int, is_whole_piece: Bool }
+
+type Survey {
+  fullest_first: List<PartlyUsed>,
+
+  // The regions that may be emptied, each with its place in line. A round takes the first few.
+  places: Map<Int, Int>,
+
+  // In the order that they would be moved.
+  runs: List<Run>,
+  catalog_size: Int,
+}
+
+// Returns as many sources as there's room for, or none if there isn't for any. Call it just after
+// a sync, when the catalog isn't worth moving.
+pub fn choose(space: Space, books: Bookkeeping, files: Map<Text, File>) -> List<Int>? {
+  fullest_first = rehearsal.fullest_first(space, books)
+  candidates = find_candidates(space, fullest_first, books.block_count)
+  if candidates.is_empty() { return none }
+
+  survey = Survey.new(space, files, fullest_first, candidates)
+  count = try largest_where(1, candidates.size, tried => survey.has_room(space, tried))
+  copy candidates[..count]
+}
+
+// The emptiest regions, for as long as the rest have room for a catalog that hasn't grown.
+fn find_candidates(space: Space, fullest_first: [PartlyUsed], catalog_blocks: Int) -> List<Int> {
+  size = space.shape.region_blocks
+  var candidates = List<Int>(), room = space.room_in_used_regions()
+  for region in reverse fullest_first {
+    if region.index * size < bookkeeping.header_blocks.end { continue }
+
+    // Its own room is lost, and its files' blocks take as much of the others'.
+    room -= size - region.catalog_blocks
+    if room < catalog_blocks { break }
+    candidates.push(region.index)
+  }
+
+  candidates
+}
+
+fn Survey.new(
+  space: Space,
+  files: Map<Text, File>,
+  take fullest_first: List<PartlyUsed>,
+  candidates: [Int],
+) -> Survey {
+  var places = Map<Int, Int>(), runs = List<Run>(), catalog_size = 0
+  for place, index in candidates { places[index] = place }
+  for name, file in files {
+    catalog_size += catalog.entry_size(name, file.pieces.size)
+    for piece in file.pieces {
+      for run in split_by_region(piece.extent, space.shape) {
+        place = places.get(space.shape.region_of(run.first)) else continue
+        runs.push(Run { place, blocks: run.size(), is_whole_piece: run == piece.extent })
+      }
+    }
+  }
+
+  Survey { fullest_first, places, runs, catalog_size }
+}
+
+// Whether the first `count` candidates can be emptied.
+fn Survey.has_room(self, space: Space, count: Int) -> Bool {
+  runs = @runs.filter(run => run.place < count)
+  moved = runs.sum(run => run.blocks)
+
+  // At worst, each block that's moved adds an extent.
+  most_blocks = moved + @catalog_blocks(space, moved)
+  var trial = Rehearsal.new(space, @targets(space, count, most_blocks)), added_extents = 0
+  for run in runs {
+    filled_before = trial.holes_filled
+    _ = trial.allocate(run.blocks)
+    splits = min(trial.holes_filled - filled_before, run.blocks - 1)
+    added_extents += splits + Int(not run.is_whole_piece)
+  }
+
+  @catalog_blocks(space, added_extents) <= trial.room()
+}
+
+fn Survey.catalog_blocks(self, space: Space, added_extents: Int) -> Int {
+  size = @catalog_size + added_extents * catalog.bytes_per_extent
+  bookkeeping.blocks_for(size, space.shape.block_size)
+}
+
+// The regions that aren't among the first `count` candidates, as far as these blocks could reach.
+fn Survey.targets(self, space: Space, count: Int, blocks: Int) -> List<PartlyUsed> {
+  var targets = List<PartlyUsed>(), room = 0
+  for region in @fullest_first {
+    if room >= blocks { break }
+    if @places.get(region.index) is some(place) and place < count { continue }
+    targets.push(region)
+
+    // The new catalog may pass over a region that has some of the old one.
+    if region.catalog_blocks == 0 { room += space.shape.region_blocks - region.live }
+  }
+
+  targets
+}
+
+// Searches by halves for a number that passes, where the next one doesn't or is over `high`.
+fn largest_where(low: Int, high: Int, passes: fn(Int) -> Bool) -> Int? {
+  var passed = low - 1, failed = high + 1, next = high
+  while passed + 1 < failed {
+    if passes(next) { passed = next } else { failed = next }
+    next = (passed + failed) / 2
+  }
+
+  if passed >= low { passed } else { none }
+}
