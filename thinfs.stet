@@ -46,6 +46,7 @@ Problem is Shown {
 }
 
 pub type BatchSize = Int where it >= 1
+pub type Percent = packing.Percent
 
 pub data Options {
   // The most regions in one discard. Larger batches pay for fewer setups, so a match that starts
@@ -60,6 +61,10 @@ pub data Options {
   // Appends are held in memory until they come to more than this, over all the files. Matches that
   // record side by side then get long runs of blocks, and not every other one.
   buffer_bytes: Size = 4 << 20,
+
+  // The fullest that a region may be for a break to empty it. With 0, breaks move no file's blocks.
+  // A full pack ignores it.
+  pack_percent: Percent = 50,
 }
 
 // Every region is counted once, and all but the released ones are billed.
@@ -396,10 +401,14 @@ fn FileSystem.blocks_per_move(self) -> Int {
   max(@options.buffer_bytes / @volume.space.shape.block_size, 1)
 }
 
+fn FileSystem.packing_terms(self, percent: Percent, fewest: Int) -> packing.Terms {
+  packing.Terms { percent, fewest, chunk: @blocks_per_move(), cost: Device.io_cost() }
+}
+
 // Call this when no match is running, and the next starts in `gap`. It syncs, however short the gap
-// is. Then, of the discards that aren't likely to be wasted, it sends as many as the device expects
-// to finish in time, and doesn't wait for them. Keep calling it now and then while the server is
-// quiet, to release the rest.
+// is, and packs as many sparse regions as it has time to release. Then, of the discards that aren't
+// likely to be wasted, it sends as many as the device expects to finish in time, and doesn't wait
+// for them. Keep calling it now and then while the server is quiet, to release the rest.
 pub fn FileSystem.between_matches(edit self, gap: Duration) fails DeviceError uses Device {
   deadline = Device.now() + gap
   @sync()
@@ -430,6 +439,18 @@ fn FileSystem.pack_until(edit self, deadline: Duration) {
     if not @has_time_to_save(deadline) { return }
     @save()
   }
+
+  while @regions_to_empty_by(deadline) is some(regions) { @empty_regions(regions) }
+}
+
+// A round only pays if it adds to this break's discards. So it has to leave more regions idle than
+// are kept back, with the time to discard all the rest.
+fn FileSystem.regions_to_empty_by(self, deadline: Duration) -> List<Int>? {
+  spare = @spare_regions()
+  terms = @packing_terms(@options.pack_percent, fewest: max(1 - spare, 1))
+  packing.choose(@volume.space, @books, @files, terms, (emptied, work) => {
+    @has_time_for(work, spare + emptied, deadline)
+  })
 }
 
 fn FileSystem.has_time_to_save(self, deadline: Duration) -> Bool {
@@ -530,7 +551,12 @@ pub fn FileSystem.trim(edit self) fails DeviceError uses Device {
 pub fn FileSystem.pack(edit self) fails DeviceError uses Device {
   @sync()
   while @books.is_worth_moving(@volume.space) { @save() }
-  while packing.choose(@volume.space, @books, @files) is some(regions) { @empty_regions(regions) }
+
+  terms = @packing_terms(percent: 100, fewest: 1)
+  while packing.choose(@volume.space, @books, @files, terms, (_, _) => true) is some(regions) {
+    @empty_regions(regions)
+  }
+
   @trim()
 }
 

@@ -41,6 +41,7 @@ pub fn run(policy: Policy, uploads: Uploads, shape: Geometry, ticks: Int) -> Out
   options = Options {
     horizon: if policy == :with_forecast { Options {}.horizon } else { 0s },
     buffer_bytes: shape.region_bytes(),
+    pack_percent: 0,
   }
 
   fs = with Device = edit disk { FileSystem.format(options) }

@@ -4,11 +4,24 @@
 // never runs out of room or starts a region, and leaves one fewer in use for each source. The
 // catalog grows by fewer blocks than were moved, so the sources leave room for the next one.
 
+import ../device { IoCost }
 import ./bookkeeping { Bookkeeping }
 import ./catalog
 import ./file { File, split_by_region }
 import ./rehearsal { PartlyUsed, Rehearsal }
 import ./space { Space }
+
+pub type Percent = Int where 0 <= it <= 100
+
+pub data Terms {
+  // The fullest that a source may be, and the fewest sources that are worth a round.
+  percent: Percent,
+  fewest: Int,
+
+  // The most blocks that are copied at once.
+  chunk: Int,
+  cost: IoCost,
+}
 
 // A file's blocks that lie side by side in one candidate. `place` is that candidate's.
 data Run { place: Int, blocks: Int, is_whole_piece: Bool }
@@ -24,20 +37,38 @@ type Survey {
   catalog_size: Int,
 }
 
-// Returns as many sources as there's room for, or none if there isn't for any. Call it just after
+// Returns as many sources as there's room and time for, or none if that's too few. `has_time` is
+// given a number of sources, and how long their moves and the save would take. Call this just after
 // a sync, when the catalog isn't worth moving.
-pub fn choose(space: Space, books: Bookkeeping, files: Map<Text, File>) -> List<Int>? {
-  fullest_first = rehearsal.fullest_first(space, books)
-  candidates = find_candidates(space, fullest_first, books.block_count)
-  if candidates.is_empty() { return none }
+pub fn choose(
+  space: Space,
+  books: Bookkeeping,
+  files: Map<Text, File>,
+  terms: Terms,
+  has_time: fn(Int, Duration) -> Bool,
+) -> List<Int>? {
+  // Most breaks have nothing to pack, so the cheapest tests come first.
+  if space.room_in_used_regions() < terms.fewest * space.shape.region_blocks { return none }
+  if terms.percent == 0 or not has_time(terms.fewest, 0s) { return none }
 
-  survey = Survey.new(space, files, fullest_first, candidates)
-  count = try largest_where(1, candidates.size, tried => survey.has_room(space, tried))
+  fullest_first = rehearsal.fullest_first(space, books)
+  candidates = find_candidates(space, fullest_first, books.block_count, terms.percent)
+  most = try largest_where(terms.fewest, candidates.size, tried => has_time(tried, 0s))
+  survey = Survey.new(space, files, fullest_first, candidates[..most])
+  count = try largest_where(terms.fewest, most, tried => {
+    survey.time_to_empty(space, tried, terms) is some(work) and has_time(tried, work)
+  })
+
   copy candidates[..count]
 }
 
 // The emptiest regions, for as long as the rest have room for a catalog that hasn't grown.
-fn find_candidates(space: Space, fullest_first: [PartlyUsed], catalog_blocks: Int) -> List<Int> {
+fn find_candidates(
+  space: Space,
+  fullest_first: [PartlyUsed],
+  catalog_blocks: Int,
+  percent: Percent,
+) -> List<Int> {
   size = space.shape.region_blocks
   var candidates = List<Int>(), room = space.room_in_used_regions()
   for region in reverse fullest_first {
@@ -45,7 +76,7 @@ fn find_candidates(space: Space, fullest_first: [PartlyUsed], catalog_blocks: In
 
     // Its own room is lost, and its files' blocks take as much of the others'.
     room -= size - region.catalog_blocks
-    if room < catalog_blocks { break }
+    if room < catalog_blocks or region.live * 100 > percent * size { break }
     candidates.push(region.index)
   }
 
@@ -73,22 +104,32 @@ fn Survey.new(
   Survey { fullest_first, places, runs, catalog_size }
 }
 
-// Whether the first `count` candidates can be emptied.
-fn Survey.has_room(self, space: Space, count: Int) -> Bool {
+// The longest that it would take to empty the first `count` candidates and save, or none if there
+// might not be room. It counts the requests that `File.move_out` would make.
+fn Survey.time_to_empty(self, space: Space, count: Int, terms: Terms) -> Duration? {
   runs = @runs.filter(run => run.place < count)
   moved = runs.sum(run => run.blocks)
 
   // At worst, each block that's moved adds an extent.
   most_blocks = moved + @catalog_blocks(space, moved)
-  var trial = Rehearsal.new(space, @targets(space, count, most_blocks)), added_extents = 0
+  var trial = Rehearsal.new(space, @targets(space, count, most_blocks))
+  var reads = 0, writes = 0, added_extents = 0
   for run in runs {
     filled_before = trial.holes_filled
-    _ = trial.allocate(run.blocks)
+    for done in 0..run.blocks by terms.chunk {
+      reads += 1
+      writes += trial.allocate(min(terms.chunk, run.blocks - done))
+    }
+
     splits = min(trial.holes_filled - filled_before, run.blocks - 1)
     added_extents += splits + Int(not run.is_whole_piece)
   }
 
-  @catalog_blocks(space, added_extents) <= trial.room()
+  catalog_blocks = @catalog_blocks(space, added_extents)
+  if catalog_blocks > trial.room() { return none }
+
+  moves = terms.cost.reading.time_for(reads, moved) + terms.cost.writing.time_for(writes, moved)
+  moves + trial.time_to_save(catalog_blocks, terms.cost)
 }
 
 fn Survey.catalog_blocks(self, space: Space, added_extents: Int) -> Int {

@@ -12,7 +12,7 @@ pub data Synced {
   file_sizes: Map<Text, Int>,
 }
 
-// The blocks of the headers and the files, which never move.
+// The blocks of the headers and the files, which a sync doesn't move.
 pub fn Synced.fixed_blocks(self) -> List<Int> {
   @blocks.filter(block => not @catalog_blocks.has(block))
 }

@@ -47,6 +47,14 @@ fn expect_replays(fs: FileSystem, is_kept: fn(Int) -> Bool) {
   expect kept.all(number => fs.read("{number}") == replay(number))
 }
 
+// Takes a break, and returns what's left of its gap.
+fn start_break(edit fs: FileSystem, gap: Duration) -> Duration {
+  deadline = Device.now() + gap
+  fs.between_matches(gap)
+  expect Device.now() <= deadline
+  deadline - Device.now()
+}
+
 test "a full pack releases what a trim can't, and a second one does nothing" {
   set_time_limit(120s)
   purge_and_trim(survives_purge)
@@ -63,14 +71,74 @@ test "a full pack releases what a trim can't, and a second one does nothing" {
   expect FileSystem.mount().usage().moved_blocks == 0
 }
 
+test "one long break packs the purged disk, and blocks nothing" {
+  set_time_limit(120s)
+  purge_and_trim(survives_purge)
+  var fs = FileSystem.mount()
+  blocked_before = Device.meter.blocked
+  Device.advance(start_break(edit fs, 20s))
+  expect Device.billed_count is 11 | 12 and Device.meter.blocked == blocked_before
+  expect_replays(fs, survives_purge)
+}
+
+test "with the percentage at 0, a break moves nothing, and a full pack still does" {
+  set_time_limit(120s)
+  purge_and_trim(survives_purge)
+  var fs = FileSystem.mount(Options { pack_percent: 0 })
+  Device.advance(start_break(edit fs, 20s))
+  expect fs.usage().moved_blocks == 0 and Device.billed_count == 40
+  fs.pack()
+  expect Device.billed_count is 11 | 12
+  expect_replays(fs, survives_purge)
+}
+
+test "short breaks each pack what fits, and later ones carry on" {
+  set_time_limit(120s)
+  purge_and_trim(survives_purge)
+  var fs = FileSystem.mount()
+  Device.advance(start_break(edit fs, 20ms))
+  expect fs.usage().moved_blocks == 0 and Device.billed_count == 40
+
+  // A region takes about 7.25ms to move and discard, after 20ms of setup and 0.6ms for the save.
+  Device.advance(start_break(edit fs, 50ms))
+  expect Device.billed_count == 36 and Device.discards_in_flight() == 0
+  for _ in 1..40 {
+    Device.advance(start_break(edit fs, 50ms))
+    expect Device.discards_in_flight() == 0
+  }
+
+  expect Device.billed_count is 11 | 12
+  expect_replays(fs, survives_purge)
+}
+
+test "nothing moves while that would only add to the regions that are kept back" {
+  set_time_limit(120s)
+  var fs = with_400_replays()
+  Device.advance(start_break(edit fs, 20s))
+  keep_only(edit fs, survives_purge)
+  Device.advance(start_break(edit fs, 20s))
+  expect fs.usage().moved_blocks == 0 and Device.meter.discards == 0 and Device.billed_count == 101
+  Device.advance(31m)
+  Device.advance(start_break(edit fs, 20s))
+  expect Device.billed_count is 11 | 12
+  expect_replays(fs, survives_purge)
+}
+
 fn is_among_three_in_four(number: Int) -> Bool { number % 4 != 3 }
 
-test "a full pack empties regions that are three quarters full" {
+test "regions that are three quarters full need a higher percentage, or a full pack" {
   set_time_limit(120s)
   purge_and_trim(is_among_three_in_four)
   var fs = FileSystem.mount()
-  expect Device.billed_count == 100
-  fs.pack()
+  Device.advance(start_break(edit fs, 20s))
+  expect fs.usage().moved_blocks == 0 and Device.billed_count == 100
+  if each(true, false) {
+    fs = FileSystem.mount(Options { pack_percent: 80 })
+    Device.advance(start_break(edit fs, 20s))
+  } else {
+    fs.pack()
+  }
+
   expect Device.billed_count is 76 | 77
   expect_replays(fs, is_among_three_in_four)
 }
@@ -100,8 +168,9 @@ test "a file that's scattered over 70 regions is packed, and can then be appende
   expect FileSystem.mount().read("c") == bytes
 }
 
-test "a full pack that fails at any request loses nothing, and can be done again" {
+test "a full pack or a break that fails at any request loses nothing, and can be made up for" {
   set_time_limit(300s)
+  is_break = each(false, true)
   var purged = SimDisk.new(shape)
   with Device = edit purged { purge_and_trim(survives_purge) }
 
@@ -112,7 +181,7 @@ test "a full pack that fails at any request loses nothing, and can be done again
     disk.fail_after(requests)
     var has_failed = false
     with Device = edit disk {
-      fs.pack() catch _ { has_failed = true }
+      (if is_break { fs.between_matches(20s) } else { fs.pack() }) catch _ { has_failed = true }
     }
 
     if not has_failed { break }

@@ -9,6 +9,7 @@ import ./on_disk
 pub type Watcher {
   image: List<u8>,
   live: Set<Int> = Set(),
+  saved_blocks: Set<Int> = Set(),
   saved_files: Set<Text> = Set(),
 
   // Discarded since they were last written. One that's still billed has its discard in flight.
@@ -16,6 +17,7 @@ pub type Watcher {
 
   // How often the catalog has been saved since a file was last changed.
   pub saves_since_change: Int = 0,
+  pub readonly moved_blocks: Int = 0,
 }
 
 // For a disk that has just been formatted or mounted.
@@ -28,7 +30,14 @@ pub fn Watcher.new(disk: SimDisk) -> Watcher {
 // A sync frees all that it didn't save.
 fn Watcher.note_sync(edit self) {
   synced = on_disk.last_synced(@image)
-  @live = Set.of(synced.blocks)
+
+  // If no file has changed since the last save, any new block of one has been moved.
+  if @saves_since_change > 0 {
+    @moved_blocks += synced.fixed_blocks().count(block => not @saved_blocks.has(block))
+  }
+
+  @saved_blocks = Set.of(synced.blocks)
+  @live = @saved_blocks
   @saved_files = Set.of(synced.file_sizes.keys())
   @saves_since_change += 1
 }
@@ -69,7 +78,7 @@ pub fn Watcher.usage(self, disk: SimDisk) -> Usage {
     discarding_regions: empty.count(region => @discarded.has(region)),
     released_regions: disk.shape.region_count - disk.billed_count,
     live_blocks: @live.size,
-    moved_blocks: 0,
+    moved_blocks: @moved_blocks,
   }
 }
 
