@@ -98,7 +98,7 @@ fn take_step(edit fs: FileSystem, edit files: Files, edit durable: List<Files>, 
   name = "é".repeat([0, 1, 2, 60][rng.below(4)])
   match rng.below(10) {
     0 => {
-      fs.trim()
+      if rng.chance(0.5) { fs.trim() } else { fs.pack() }
       durable = [files]
       billed = List.filled_by(Device.geometry().region_count, region => Device.is_billed(region))
       expect billed.count(is_billed => is_billed) == fs.usage().used_regions
@@ -137,6 +137,7 @@ test "files survive a harsh device, of any small shape" (seed: u32) {
     batch_regions: [1, Int.max_value()][rng.below(2)],
     horizon: 0s,
     buffer_bytes: [0, 300, 1 << 56][rng.below(3)],
+    pack_percent: [0, 50, 100][rng.below(3)],
   }
 
   var disk = HarshDisk.new(shape, rng.below(1 << 30)), files = Files()
@@ -161,5 +162,37 @@ test "files survive a harsh device, of any small shape" (seed: u32) {
     }
 
     with Device = edit disk { expect files_in(fs) == files }
+  }
+}
+
+test "packing changes no file, however often it fails" (seed: u32) {
+  var rng = random.new(seed)
+  shape = Geometry { block_size: rng.between(64, 130), region_blocks: 8, region_count: 24 }
+  options = Options { horizon: 0s, buffer_bytes: [0, 300][rng.below(2)] }
+  var disk = HarshDisk.new(shape, rng.below(1 << 30))
+  files = with Device = edit disk {
+    var first = FileSystem.format(options)
+    for name in ["a", "b", "gone"] { first.create(name) }
+    for _ in 0..60 {
+      first.append(["a", "b", "gone", "gone", "gone"][rng.below(5)], rng.bytes(rng.below(200)))
+    }
+
+    first.remove("gone")
+    first.sync()
+    files_in(first)
+  }
+
+  for failure_rate in [0.1, 0.03, 0.01, 0.01, 0.01, 0.0] {
+    var fs = with Device = edit disk { FileSystem.mount(options) }
+    disk.failure_rate = failure_rate
+    with Device = edit disk {
+      (if rng.chance(0.5) { fs.pack() } else { fs.between_matches(1s) }) catch _ {
+        expect fs.remove("a") fails DeviceError { .. }
+      }
+    }
+
+    disk.failure_rate = 0.0
+    if rng.chance(0.6) { disk.cut_power() }
+    with Device = edit disk { expect files_in(FileSystem.mount()) == files }
   }
 }

@@ -19,17 +19,19 @@ type Step =
   | sync
   | between_matches(Duration)
   | trim
+  | pack
   | wait(Duration)
 
 fn random_step(edit rng: Rng) -> Step {
   name = "replay {rng.below(5)}"
-  match rng.below(20) {
+  match rng.below(21) {
     0..=3 => :create(name)
     4..=10 => :append(name, sample(rng.below([3, 100, 900][rng.below(3)]), rng.below(1000)))
     11..=13 => :remove(name)
     14 => :sync
     15..=17 => :between_matches(rng.below(200) * 1ms)
     18 => :trim
+    19 => :pack
     else => :wait([30ms, 1h][rng.below(2)])
   }
 }
@@ -53,7 +55,7 @@ fn Model.apply(edit self, step: Step) {
     :create(name) => @files[name] = []
     :append(name, bytes) => @files[name].extend(bytes)
     :remove(name) => _ = @files.swap_remove(name)
-    :sync | :between_matches(_) | :trim => @durable = [@files]
+    :sync | :between_matches(_) | :trim | :pack => @durable = [@files]
     :wait(_) => {}
   }
 }
@@ -66,6 +68,7 @@ fn call(edit fs: FileSystem, step: Step) {
     :sync => fs.sync()
     :between_matches(gap) => fs.between_matches(gap)
     :trim => fs.trim()
+    :pack => fs.pack()
     :wait(_) => {}
   }
 }
@@ -76,7 +79,7 @@ fn take_step(edit fs: FileSystem, edit model: Model, edit disk: SimDisk, step: S
   if step is :wait(span) { disk.advance(span) }
   if step is :remove(name) and model.files.has(name) { model.watcher.note_removal(name, fs, disk) }
   deadline = disk.time + if step is :between_matches(gap) { gap } else { 0s }
-  discards_before = disk.meter.discards
+  (discards_before, moved_before) = (disk.meter.discards, model.watcher.moved_blocks)
   saves_once_synced = max(model.watcher.saves_since_change, 1)
   was_quiet = with Device = edit disk { Device.discards_in_flight() == 0 }
   var refusal: Problem? = none
@@ -102,12 +105,13 @@ fn take_step(edit fs: FileSystem, edit model: Model, edit disk: SimDisk, step: S
     }
   }
 
-  if disk.meter.discards > discards_before and step is not :trim {
+  expect model.watcher.moved_blocks == moved_before or step is :between_matches(_) | :pack
+  if disk.meter.discards > discards_before and step is not :trim | :pack {
     expect step is :between_matches(_)
     expect is_quiet_by(deadline, disk)
   }
 
-  if step is :trim { expect_catalog_packed(disk) }
+  if step is :trim | :pack { expect_catalog_packed(disk) }
   if step is :between_matches(_) {
     expect disk.time <= deadline or model.watcher.saves_since_change == saves_once_synced
     if was_quiet and had_time_to_save(deadline, disk) { expect_catalog_packed(disk) }
@@ -197,6 +201,7 @@ test "it agrees with a Map, and keeps the rules" (seed: u32) {
     batch_regions: rng.between(1, 4),
     horizon: [0s, 30m][rng.below(2)],
     buffer_bytes: [0, 200, 5000][rng.below(3)],
+    pack_percent: [0, 50, 100][rng.below(3)],
   }
 
   // On the slower disk, a sync takes a good part of a break.
@@ -219,8 +224,8 @@ test "it agrees with a Map, and keeps the rules" (seed: u32) {
     expect files_in(fs, disk) == model.files
     usage = with Device = edit disk { fs.usage() }
     expect usage == model.watcher.usage(disk)
-    if step is :sync | :between_matches(_) | :trim { expect_no_wasted_move(disk) }
-    if step is :trim {
+    if step is :sync | :between_matches(_) | :trim | :pack { expect_no_wasted_move(disk) }
+    if step is :trim | :pack {
       saved = on_disk.last_synced(on_disk.image_of(disk))
       in_use = Set.of(saved.blocks.map(block => block / region_blocks))
       expect disk.billed_regions() == in_use.keys().sorted()
