@@ -52,6 +52,7 @@ fn use_every_call() {
   fs.remove("a")
   fs.between_matches(20s)
   fs.trim()
+  fs.pack()
   Console.print("{found} {fs.usage().used_regions}")
 }
 

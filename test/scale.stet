@@ -72,6 +72,36 @@ fn record_small_frames(edit fs: FileSystem) {
   }
 }
 
+// Keeps every other replay, and packs them on a disk of their own.
+fn purge_and_pack() {
+  var disk = SparseDisk {}, started = Clock.monotonic()
+  usage = with Device = edit disk {
+    var first = FileSystem.format(thinfs.Options { buffer_bytes: 0 })
+    record_large_replays(edit first)
+    for number in 0..file_count by 2 { first.remove("{number}.replay") }
+    first.trim()
+
+    var fs = FileSystem.mount()
+    report("record 100,000 files again, and purge half", edit started)
+    for gap in [20ms, 50ms, 20s] {
+      fs.between_matches(gap)
+      report("a break of {gap}, with {fs.usage().moved_blocks} blocks moved so far", edit started)
+    }
+
+    fs.pack()
+    report("a full pack, with {fs.usage().moved_blocks} blocks moved in all", edit started)
+    fs.between_matches(20s)
+    report("a break with nothing to pack", edit started)
+    if FileSystem.mount().names().size != file_count / 2 { panic("packing lost files") }
+    fs.usage()
+  }
+
+  bookkeeping = usage.live_blocks - file_count / 2 * 5 * 256
+  if disk.billed.size > (usage.live_blocks + bookkeeping).ceil_div(shape.region_blocks) + 1 {
+    panic("{disk.billed.size} regions are billed after a full pack")
+  }
+}
+
 fn main() {
   var disk = SparseDisk {}, started = Clock.monotonic()
   with Device = edit disk {
@@ -99,4 +129,6 @@ fn main() {
   if disk.billed.keys() != [0] {
     panic("{disk.billed.size} regions are billed after a full trim")
   }
+
+  purge_and_pack()
 }
