@@ -37,6 +37,20 @@ pub spec fn File.may_write(self, volume: Volume, first: Int, bytes: Int) -> Bool
   }
 }
 
+// Whether these bytes would only be written to blocks that aren't live.
+pub spec fn are_free(volume: Volume, first: Int, bytes: Int) -> Bool {
+  end = first + bytes.ceil_div(volume.space.shape.block_size)
+  every block: Int {
+    if first <= block < end { not volume.space.is_live(block) }
+  }
+}
+
+spec fn has_freed_nothing(volume: Volume, before: Volume) -> Bool {
+  every block: Int {
+    if before.space.is_live(block) { volume.space.is_live(block) }
+  }
+}
+
 // Whether the file has gained just the blocks that the volume has handed out.
 pub spec fn File.has_kept_up(self, before: File, volume: Volume, volume_before: Volume) -> Bool {
   volume.space.retired == volume_before.space.retired and every block: Int {
@@ -146,6 +160,11 @@ fn File.store(edit self, edit volume: Volume, bytes: [u8]) {
 
 // Writes the bytes to new blocks, and puts those after the file's others.
 fn File.add_blocks(edit self, edit volume: Volume, bytes: [u8]) {
+  claim before Volume.write(_, first, written) { are_free(old volume, first, written.size) }
+  claim if succeeds { @has_kept_up(old self, volume, old volume) }
+  claim if succeeds { has_freed_nothing(volume, old volume) }
+  claim volume.space.shape == old volume.space.shape
+
   block_size = volume.space.shape.block_size
   var rest = bytes
   extents = volume.allocate(rest.size.ceil_div(block_size))
@@ -178,28 +197,76 @@ fn File.fill_last_block(self, volume: Volume, bytes: [u8]) -> Size {
   added.size
 }
 
+// Its extents in order, cut wherever they cross from one region to the next.
+pub fn File.runs_by_region(self, shape: Geometry) -> List<Extent> {
+  claim every run in result { run.first < run.end }
+  claim every block: Int { times_in(result, block) == @times_has(block) }
+
+  var runs = List<Extent>()
+  for at, piece in @pieces {
+    invariant every block: Int { times_in(runs, block) == times_among(@pieces[..at], block) }
+
+    runs.append(split_by_region(piece.extent, shape))
+  }
+
+  runs
+}
+
+pub fn split_by_region(extent: Extent, shape: Geometry) -> List<Extent> {
+  require 0 <= extent.first < extent.end
+  claim every run in result { run.first < run.end }
+  claim every block: Int { times_in(result, block) == Int(extent.has(block)) }
+
+  var runs = List<Extent>(), first = extent.first
+  while first < extent.end {
+    invariant extent.first <= first <= extent.end
+    invariant every block: Int { times_in(runs, block) == Int(extent.first <= block < first) }
+
+    end = min(extent.end, shape.extent_of(shape.region_of(first)).end)
+    runs.push(Extent { first, end })
+    first = end
+  }
+
+  runs
+}
+
 pub fn File.has_blocks_to_move(self, space: Space) -> Bool {
-  @pieces.any(piece => {
-    split_by_region(piece.extent, space.shape).any(run => space.should_move(run.first))
-  })
+  @runs_by_region(space.shape).any(run => space.should_move(run.first))
 }
 
 // Copies its blocks out of the regions that are being emptied, at most `chunk` at a time, and
 // returns their number. The old ones are retired, since the saved catalog still points to them.
 pub fn File.move_out(edit self, edit volume: Volume, chunk: Int) -> Int {
   proved require @is_held_in(volume)
+  claim if succeeds {
+    every block: Int {
+      @times_has(block) - (old self).times_has(block)
+        == volume.space.held(block) - (old volume).space.held(block)
+    }
+  }
 
-  shape = volume.space.shape
+  // It only writes to free blocks, and frees none, so the last sync stays whole meanwhile.
+  claim before Volume.write(_, first, written) { are_free(old volume, first, written.size) }
+  claim never uses Volume.free
+
+  runs = @runs_by_region(volume.space.shape)
+  @pieces.clear()
   var moved = 0
-  for piece in replace(edit @pieces, []) {
-    for run in split_by_region(piece.extent, shape) {
-      if volume.space.should_move(run.first) {
-        @add_copy(edit volume, run, chunk)
-        volume.retire(run)
-        moved += run.size()
-      } else {
-        @add_extent(run)
-      }
+  for at, run in runs {
+    // The runs that are left are still held, though the file doesn't list them yet.
+    invariant every block: Int {
+      @times_has(block) + times_in(runs[at..], block) - (old self).times_has(block)
+        == volume.space.held(block) - (old volume).space.held(block)
+    }
+
+    invariant has_freed_nothing(volume, old volume)
+
+    if volume.space.should_move(run.first) {
+      @add_copy(edit volume, run, chunk)
+      volume.retire(run)
+      moved += run.size()
+    } else {
+      @add_extent(run)
     }
   }
 
@@ -208,22 +275,21 @@ pub fn File.move_out(edit self, edit volume: Volume, chunk: Int) -> Int {
 
 // Adds new blocks to the file, with the same bytes as this run's.
 fn File.add_copy(edit self, edit volume: Volume, run: Extent, chunk: Int) {
-  for first in run.first..run.end by chunk {
-    var bytes = List.filled(min(chunk, run.end - first) * volume.space.shape.block_size, u8(0))
+  claim before Volume.write(_, at, written) { are_free(old volume, at, written.size) }
+  claim if succeeds { @has_kept_up(old self, volume, old volume) }
+  claim if succeeds { has_freed_nothing(volume, old volume) }
+  claim volume.space.shape == old volume.space.shape
+
+  var first = run.first
+  while first < run.end {
+    invariant @has_kept_up(old self, volume, old volume) and has_freed_nothing(volume, old volume)
+
+    blocks = min(chunk, run.end - first)
+    var bytes = List.filled(blocks * volume.space.shape.block_size, u8(0))
     Device.read(first, edit bytes)
     @add_blocks(edit volume, bytes)
+    first += blocks
   }
-}
-
-pub fn split_by_region(extent: Extent, shape: Geometry) -> List<Extent> {
-  var runs = List<Extent>(), first = extent.first
-  while first < extent.end {
-    end = min(extent.end, shape.extent_of(shape.region_of(first)).end)
-    runs.push(Extent { first, end })
-    first = end
-  }
-
-  runs
 }
 
 fn File.add_extent(edit self, extent: Extent) {
