@@ -29,6 +29,9 @@ claim never uses Device.write except [Volume.write]
 // New blocks are only taken by `allocate`, which has the claims about where they go.
 claim never uses Volume.occupy except [FileSystem.format, FileSystem.mount]
 
+// Only a break or a full pack moves a file's blocks.
+claim never uses File.move_out except [FileSystem.between_matches, FileSystem.pack]
+
 // Retired blocks are only freed by saving a new catalog.
 claim never uses Volume.free_retired except [Bookkeeping.save]
 
@@ -119,6 +122,8 @@ pub unique type FileSystem {
   claim every method { @volume.space.shape == old @volume.space.shape }
   // No other call sends a discard, even by way of these three.
   claim every pub method except [between_matches, trim, pack] { Device.discard never called }
+  // Nor does any other move a file's blocks, even by way of these two.
+  claim every pub method except [between_matches, pack] { File.move_out never called }
   // Only a call that fails stops it.
   claim every method {
     if succeeds { @failure == old @failure }
@@ -236,6 +241,7 @@ pub fn FileSystem.append(edit self, name: Str, bytes: [u8]) fails Problem | Devi
 
 fn FileSystem.write_buffers(edit self) {
   proved require @failure is none
+  claim fails == (@failure is not none)
   claim if succeeds {
     every _, file in @files { file.buffer.is_empty() }
   }
@@ -256,6 +262,7 @@ fn FileSystem.write_buffers(edit self) {
 
 fn FileSystem.write_out(edit self, name: Str, bytes: [u8]) {
   proved require @failure is none
+  claim fails == (@failure is not none)
   claim @files.has(name) and (old @files).has(name) and @files[name].buffer.is_empty()
   claim if succeeds {
     @files[name].length() == (old @files)[name].length() + bytes.size
@@ -338,6 +345,7 @@ pub fn FileSystem.sync(edit self) fails DeviceError uses Device {
 
 fn FileSystem.save(edit self) {
   proved require @failure is none
+  claim fails == (@failure is not none)
   claim if succeeds { not @has_changed }
   claim if succeeds {
     every name: Text { have_same_size(@files, old @files, name) }
@@ -361,6 +369,9 @@ fn FileSystem.mark_saved(edit self) {
 fn FileSystem.pack_catalog(edit self) {
   proved require @failure is none and not @has_changed
   claim if succeeds { not @has_changed }
+  claim if succeeds {
+    every name: Text { have_same_size(@files, old @files, name) }
+  }
 
   if @books.is_worth_moving(@volume.space) { @save() }
 }
@@ -369,6 +380,10 @@ fn FileSystem.pack_catalog(edit self) {
 fn FileSystem.empty_regions(edit self, regions: [Int]) {
   proved require @failure is none and not @has_changed
   claim if succeeds { not @has_changed }
+  claim fails == (@failure is not none)
+  claim if succeeds {
+    every name: Text { have_same_size(@files, old @files, name) }
+  }
 
   @has_changed = true
   @volume.set_emptying(regions, true)
@@ -388,6 +403,8 @@ fn FileSystem.files_to_move(self) -> List<Text> {
 
 fn FileSystem.move_out(edit self, name: Str) {
   proved require @failure is none and @has_changed
+  claim fails == (@failure is not none)
+  claim every other: Text { have_same_size(@files, old @files, other) }
 
   chunk = @blocks_per_move()
   edit file = @files[name]
@@ -410,6 +427,10 @@ fn FileSystem.packing_terms(self, percent: Percent, fewest: Int) -> packing.Term
 // likely to be wasted, it sends as many as the device expects to finish in time, and doesn't wait
 // for them. Keep calling it now and then while the server is quiet, to release the rest.
 pub fn FileSystem.between_matches(edit self, gap: Duration) fails DeviceError uses Device {
+  claim if succeeds {
+    every name: Text { have_same_size(@files, old @files, name) }
+  }
+
   deadline = Device.now() + gap
   @sync()
 
@@ -434,6 +455,9 @@ pub fn FileSystem.between_matches(edit self, gap: Duration) fails DeviceError us
 fn FileSystem.pack_until(edit self, deadline: Duration) {
   proved require @failure is none and not @has_changed
   claim if succeeds { not @has_changed }
+  claim if succeeds {
+    every name: Text { have_same_size(@files, old @files, name) }
+  }
 
   while @books.is_worth_moving(@volume.space) {
     if not @has_time_to_save(deadline) { return }
@@ -517,6 +541,10 @@ fn FileSystem.period_so_far(self) -> Period {
 // exactly the regions that hold live data or bookkeeping.
 pub fn FileSystem.trim(edit self) fails DeviceError uses Device {
   claim if succeeds {
+    every name: Text { have_same_size(@files, old @files, name) }
+  }
+
+  claim if succeeds {
     every index, region in @volume.space.regions {
       region.state == if @is_in_use(index) { :billed } else { :released }
     }
@@ -549,6 +577,16 @@ pub fn FileSystem.trim(edit self) fails DeviceError uses Device {
 // Syncs, packs regions however full they are, and trims. The device then bills for at most one
 // region more than the fewest that could hold the live blocks, with the bookkeeping counted twice.
 pub fn FileSystem.pack(edit self) fails DeviceError uses Device {
+  claim if succeeds {
+    every name: Text { have_same_size(@files, old @files, name) }
+  }
+
+  claim if succeeds {
+    every index, region in @volume.space.regions {
+      region.state == if @is_in_use(index) { :billed } else { :released }
+    }
+  }
+
   @sync()
   while @books.is_worth_moving(@volume.space) { @save() }
 

@@ -238,6 +238,7 @@ pub fn File.has_blocks_to_move(self, space: Space) -> Bool {
 // returns their number. The old ones are retired, since the saved catalog still points to them.
 pub fn File.move_out(edit self, edit volume: Volume, chunk: Int) -> Int {
   proved require @is_held_in(volume)
+  claim @stored == old @stored and @buffer == old @buffer
   claim if succeeds {
     every block: Int {
       @times_has(block) - (old self).times_has(block)

@@ -37,6 +37,13 @@ type Survey {
   catalog_size: Int,
 }
 
+// Whether this region has neither header, and is at most `percent` full.
+pub spec fn may_empty(space: Space, index: Int, percent: Int) -> Bool {
+  0 <= index < space.regions.size
+    and space.regions[index].blocks.whole.first >= 2
+    and 100 * space.regions[index].blocks.live <= percent * space.shape.region_blocks
+}
+
 // Returns as many sources as there's room and time for, or none if that's too few. `has_time` is
 // given a number of sources, and how long their moves and the save would take. Call this just after
 // a sync, when the catalog isn't worth moving.
@@ -47,6 +54,10 @@ pub fn choose(
   terms: Terms,
   has_time: fn(Int, Duration) -> Bool,
 ) -> List<Int>? {
+  claim if result is some(sources) {
+    every index in sources { may_empty(space, index, terms.percent) }
+  }
+
   // Most breaks have nothing to pack, so the cheapest tests come first.
   if space.room_in_used_regions() < terms.fewest * space.shape.region_blocks { return none }
   if terms.percent == 0 or not has_time(terms.fewest, 0s) { return none }
@@ -69,6 +80,9 @@ fn find_candidates(
   catalog_blocks: Int,
   percent: Percent,
 ) -> List<Int> {
+  proved require every region in fullest_first { region.is_true_of(space) }
+  claim every index in result { may_empty(space, index, percent) }
+
   size = space.shape.region_blocks
   var candidates = List<Int>(), room = space.room_in_used_regions()
   for region in reverse fullest_first {

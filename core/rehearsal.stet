@@ -8,8 +8,14 @@ import ./space { Space }
 // A region with both live and free blocks. `live` includes those of the catalog.
 pub data PartlyUsed { index: Int, live: Int, catalog_blocks: Int }
 
+pub spec fn PartlyUsed.is_true_of(self, space: Space) -> Bool {
+  0 <= @index < space.regions.size and @live == space.regions[@index].blocks.live
+}
+
 // In the order that they would be filled, just after a sync.
 pub fn fullest_first(space: Space, books: Bookkeeping) -> List<PartlyUsed> {
+  claim every region in result { region.is_true_of(space) }
+
   catalog = books.catalog_blocks_by_region(space.shape)
   var regions = List<PartlyUsed>()
   for index, region in space.regions {
