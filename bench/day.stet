@@ -9,12 +9,12 @@ import ../device { Device, Geometry }
 import ../sim_disk { Meter, SimDisk }
 import ../thinfs { FileSystem, Options }
 
-pub type Policy = never_discard | trim_at_each_removal | every_break | with_forecast
+pub type Policy = never_discard | trim_at_each_removal | every_break | with_forecast | with_packing
 
 pub type Uploads = at_once | within_the_hour
 
 // The means are in regions. No file system could be billed for less than `mean_live`.
-pub data Outcome { mean_billed: F64, mean_live: F64, meter: Meter }
+pub data Outcome { mean_billed: F64, mean_live: F64, meter: Meter, moved_blocks: Int }
 
 const rounds = 140
 const break_time = 20s
@@ -39,9 +39,9 @@ type Server {
 pub fn run(policy: Policy, uploads: Uploads, shape: Geometry, ticks: Int) -> Outcome {
   var disk = SimDisk.new(shape)
   options = Options {
-    horizon: if policy == :with_forecast { Options {}.horizon } else { 0s },
+    horizon: if policy is :with_forecast | :with_packing { Options {}.horizon } else { 0s },
     buffer_bytes: shape.region_bytes(),
-    pack_percent: 0,
+    pack_percent: if policy == :with_packing { Options {}.pack_percent } else { 0 },
   }
 
   fs = with Device = edit disk { FileSystem.format(options) }
@@ -51,10 +51,12 @@ pub fn run(policy: Policy, uploads: Uploads, shape: Geometry, ticks: Int) -> Out
     server.take_break()
   }
 
+  usage = with Device = edit server.disk { server.fs.usage() }
   Outcome {
     mean_billed: server.disk.meter.region_seconds / server.disk.time.float_seconds(),
     mean_live: F64(live) / F64(rounds * ticks * shape.region_bytes()),
     meter: server.disk.meter,
+    moved_blocks: usage.moved_blocks,
   }
 }
 
@@ -107,7 +109,7 @@ fn Server.take_break(edit self) {
   with Device = edit @disk {
     match @policy {
       :never_discard | :trim_at_each_removal => @fs.sync()
-      :every_break | :with_forecast => @fs.between_matches(break_time)
+      :every_break | :with_forecast | :with_packing => @fs.between_matches(break_time)
     }
   }
 

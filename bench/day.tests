@@ -17,3 +17,12 @@ test "the forecast saves most discards, when each round frees what the next one 
   ours = run(:with_forecast, :at_once, small, 10)
   expect ours.meter.regions_discarded * 5 < without.meter.regions_discarded
 }
+
+test "packing doesn't raise an ordinary day's bill, or block a match" {
+  set_time_limit(120s)
+  uploads = each(Uploads.all)
+  without = run(:with_forecast, uploads, small, 10)
+  ours = run(:with_packing, uploads, small, 10)
+  expect without.moved_blocks == 0 and ours.meter.blocked == 0s
+  expect ours.mean_billed <= without.mean_billed
+}
