@@ -3,6 +3,8 @@
 ## Open questions about the spec
 - **What if a break's moves take longer than the device estimated?** Rules 6 and 8 can then clash,
   and I kept rule 6. The break sends only the discards that still fit, and later ones send the rest.
+- **Is moving only the catalog "packing"?** I took it not to be. So a break still does it, as it did
+  before, even if the regions that this empties are kept back or have to wait for a later break.
 
 ## Rules that must always hold
 1. A discard never covers a live block: I read back what I wrote, until I remove the file.

@@ -5,6 +5,8 @@ written. It's made for a match server's replays: files are appended to, read and
 It tracks the live blocks of each region, and puts new ones in the fullest region that has room, so
 that the sparse ones drain. Between matches it tells the disk which regions are empty, in batches
 that should end before the next match. It keeps back those that it's likely to need again soon.
+When a purge leaves regions sparse, it packs: it moves the blocks that are left into fuller regions,
+so that the sparse ones can be released too.
 
 ## Using it
 Add it with `stet add PATH/TO/thinfs local/thinfs`, and then:
@@ -39,15 +41,20 @@ demo/main.stet goes a little further. Always call a FileSystem with the device t
 | `create(name)`, `append(name, bytes)`, `remove(name)` | Change a file. They send no discard. |
 | `read(name, offset, count)`, `size_of(name)`, `names()` | Read. `read(name)` returns the whole file. |
 | `sync()` | Makes every change so far durable, all at once. |
-| `between_matches(gap)` | Syncs, and sends the worthwhile discards that fit in the gap, without waiting. Keep calling it while the server is quiet. |
-| `trim()` | Syncs, discards every empty region, and waits. |
-| `usage()` | Counts the regions that are used, idle, being discarded and released. |
+| `between_matches(gap)` | Syncs, and then packs and sends the worthwhile discards, as far as they fit in the gap. It lasts as long as its moves, but doesn't wait for the discards. Keep calling it while the server is quiet. |
+| `trim()` | Syncs, discards every empty region, and waits. It moves no file's blocks. |
+| `pack()` | Syncs, packs regions however full they are, and trims. That leaves at most one region more than the fewest that could hold the live blocks, with the bookkeeping counted twice. |
+| `usage()` | Counts the regions that are used, idle, being discarded and released, and the files' blocks that have been moved since the format or the mount. |
 
 | Option | Default | Meaning |
 |-|-|-|
 | `horizon` | 30m | A break keeps back as many empty regions as the most that the server grew by within this time, counting from an earlier break. 0s keeps none. |
 | `batch_regions` | 16 | The most regions in one discard. If a match starts early, fewer shorten its longest wait, but block it for longer in all. |
-| `buffer_bytes` | 4 MiB | How many appended bytes are held in memory, over all the files. |
+| `buffer_bytes` | 4 MiB | How many appended bytes are held in memory, over all the files. Packing copies at most this many at a time, or one block if that's more. |
+| `pack_percent` | 50 | The fullest that a region may be for a break to empty it, from 0 to 100. With 0, breaks move no file's blocks. `pack()` ignores it. |
+
+A break only packs if that lets it release more regions. So after the server has grown, a purge may
+leave the bill as it is until `horizon` has passed. `pack()` doesn't wait for that.
 
 Say that a break sends 152 regions, and a match starts at once and writes every millisecond. With
 batches of 16 it's blocked for 0.95s in all, and at most 100ms at a time. With batches of 1, that's
@@ -55,32 +62,49 @@ batches of 16 it's blocked for 0.95s in all, and at most 100ms at a time. With b
 
 A call fails with a `Problem` (`exists`, `missing` or `full`), and then no file has changed, or with
 a `DeviceError`. After a change fails with a `DeviceError`, mount the disk again. Until then,
-`names`, `size_of` and `usage` may be wrong.
+`names`, `size_of` and `usage` may be wrong. A power cut in a blank disk's first format may leave
+it `damaged`, so format it again.
 
 `SimDisk` has its own clock (`advance`), a `meter` for the bill and the time blocked, and failures
 on demand (`fail_after`, `cut_power`). For another device, provide the port in device.stet, as
-test/scale.stet does.
+test/scale.stet does. A break plans by the device's `discard_cost` and `io_cost`, and may use all of
+its gap. It doesn't allow for its own computing, so on a real device give it a little less than the
+whole gap.
 
 ## What it saves
 bench/main.stet simulates a day with 1 to 16 matches at a time, on regions of 4 MiB. Build it with
 `stet build bench/main.stet -o tmp/bench`. Each row uses this package's placement.
 
-| Replays are removed | Discards are sent | Mean regions billed | Time blocked | Regions discarded |
-|-|-|-:|-:|-:|
-| as each match ends | never | 21.6 | 0 | 0 |
-| (12.6 regions of data) | by a trim at each removal | 16.8 | 3.1s | 219 |
-| | in breaks, with `horizon: 0s` | 16.7 | 0 | 233 |
-| | **in breaks, by default** | 18.3 | 0 | 20 |
-| within the hour | never | 55.0 | 0 | 0 |
-| (36.4 regions of data) | by a trim at each removal | 42.1 | 1.0s | 56 |
-| | in breaks, with `horizon: 0s` | 43.0 | 0 | 42 |
-| | **in breaks, by default** | 43.0 | 0 | 41 |
+| Replays are removed | Discards are sent | Packing | Mean regions billed | Time blocked | Regions discarded | Blocks moved |
+|-|-|-|-:|-:|-:|-:|
+| as each match ends | never | off | 21.6 | 0 | 0 | 0 |
+| (12.6 regions of data) | by a trim at each removal | off | 16.8 | 3.1s | 219 | 0 |
+| | in breaks, with `horizon: 0s` | off | 16.7 | 0 | 233 | 0 |
+| | in breaks | off | 18.3 | 0 | 20 | 0 |
+| | **in breaks, by default** | **on** | 16.8 | 0 | 134 | 31,467 |
+| within the hour | never | off | 55.0 | 0 | 0 | 0 |
+| (36.4 regions of data) | by a trim at each removal | off | 42.1 | 1.0s | 56 | 0 |
+| | in breaks, with `horizon: 0s` | off | 43.0 | 0 | 42 | 0 |
+| | in breaks | off | 43.0 | 0 | 41 | 0 |
+| | **in breaks, by default** | **on** | 40.3 | 0 | 91 | 37,308 |
+
+It also purges an archive of 400 regions, and keeps one replay in twenty, which is 20 regions of
+data. One match at a time then runs for two hours.
+
+| Packing | Regions billed at the end | Time blocked | Blocks moved |
+|-|-:|-:|-:|
+| off | 155 | 0 | 0 |
+| **in breaks, by default** | 22 | 0 | 15,372 |
+| by one `pack()`, which waits for its discards | 22 | 2.4s | 15,372 |
 
 On a 1 TiB device that takes no time (test/scale.stet), a small append takes about 35ns. With
-100,000 files and 500 GiB of replays, a sync takes 35ms, a mount 55ms, and the whole run 110 MB of
-memory. Each sync writes the whole catalog, so it isn't for every append. Freeing and mounting slow
+100,000 files and 500 GiB of replays, a sync takes 35ms, a mount 55ms, and the whole run 150 MB of
+memory. With half of those purged, a break of 50ms computes for about 15ms, one of 20s for 0.3s, and
+a full pack for 5s, to move 120 GiB. A break with nothing to pack takes about 1ms.
+
+Each sync writes the whole catalog, so it isn't for every append. Freeing, packing and mounting slow
 down in a region with very many holes. If two files take turns at each block of a region of 1 GiB,
-each takes about 3.5s for that region.
+freeing or mounting takes about 3.5s for that region.
 
 ## What's proved, and what's tested
 The proofs are about which blocks and regions are used, and not about the bytes in them. They take
@@ -92,10 +116,13 @@ nothing else uses it. The numbers are those of the rules in NOTES.md.
 | 1. Live blocks | A discard covers no block of any file, or of the bookkeeping. No block belongs to two of those, and a file writes only to its own blocks and to free ones. | That the right bytes go to those blocks, and read back. |
 | 2. Discards in flight | No block of a discard is handed out or written until the device has said that it's finished. A discard that fails stops the file system. A format or a mount first waits once for each discard that the device has left. | |
 | 3. Alignment | Only whole, aligned regions are discarded, of the size that the device gives. | |
-| 4. A trim | After one, the regions recorded as billed are exactly those with a block of a file or of the bookkeeping, and all the rest are recorded as released. A billed region only becomes released when its discard has finished. | That the device's bill agrees, which needs a format or a mount to read it rightly, and each block that's taken to be written. |
+| 4. A trim | After one, or a full pack, the regions recorded as billed are exactly those with a block of a file or of the bookkeeping, and all the rest are recorded as released. A billed region only becomes released when its discard has finished. | That the device's bill agrees, which needs a format or a mount to read it rightly, and each block that's taken to be written. |
 | 5. Placement | No empty region is started while a partly used one has a free block, and none is billed while one that's billed, and isn't being discarded, has a free block. | That the fullest comes first, that a call syncs to reuse removed files' blocks or to let their regions empty, and when the catalog is moved. So nothing is proved of how low the bill is. |
-| 6. Breaks | No call but `between_matches` and `trim` sends a discard, even by way of those two. The batches that are planned for a length of time fit in it, by the device's own estimate. | Working out how much of a break is left, so that its discards end in time, and which regions are kept back. |
+| 6. Breaks | No call but `between_matches`, `trim` and `pack` sends a discard, even by way of those three. The batches that are planned for a length of time fit in it, by the device's own estimate. | Working out how much of a break is left, so that its discards end in time, and which regions are kept back. |
 | 7. Power cuts | A sync leaves no append in memory. Saving a catalog writes only to free blocks and to the headers, and frees nothing until all of that has been flushed. | The rule itself, including that a saved file's blocks are kept until its removal is synced, and that a mount finds what was saved. |
+| 9. Packing changes no file | A break or a full pack that succeeds leaves every name and size as it was. Moving a file writes only to blocks that were free, and retires the old ones, which only a save frees. If the device fails in the moves or their save, the file system stops. | That the right bytes are copied, in order, and that a mount finds the same files after a failure or a power cut. |
+| 11. What moves | No call but `between_matches` and `pack` runs the code that moves a file's blocks. The regions that are chosen for it never hold a header, or count more live blocks than the percentage allows. | That a break passes on its `pack_percent`, that only the chosen regions are emptied, that the emptiest go first and to the fullest, and how much is copied at a time. |
+| 8, 10, 12 and 13 | Nothing. | That packing pays, that a break packs what fits and ends in time, the bill after a full pack, and that there's always room. |
 
 It's also proved that the running totals of the catalog's size and of the buffered appends match the
 files, until a failure stops the file system. The count of free blocks is only tested. So is that
@@ -105,7 +132,9 @@ break does send discards.
 It isn't proved that a call never panics, or that it ends. That there are enough free blocks for a
 write is checked at run time, and it's a panic if there aren't.
 
-tests/model.tests runs random calls, failures and power cuts against a plain model. It checks all
-seven rules, each `full` and `usage()`, from the disk's own bytes and the requests that it gets.
+tests/model.tests runs random calls, failures and power cuts against a plain model. It checks rules
+1 to 7, 10 and 11, each `full` and `usage()`, from the disk's own bytes and the requests that it
+gets. tests/packing.tests packs random layouts, and compares the bill with that of a twin that moves
+nothing. tests/purge.tests fails a full pack and a break at each request, at full size.
 tests/harsh_disk.tests reads files back from a device that does the worst that its port allows, and
 test/importer.sh releases programs that import the package.
