@@ -120,7 +120,7 @@ nothing else uses it. The numbers are those of the rules in NOTES.md.
 | 5. Placement | No empty region is started while a partly used one has a free block, and none is billed while one that's billed, and isn't being discarded, has a free block. | That the fullest comes first, that a call syncs to reuse removed files' blocks or to let their regions empty, and when the catalog is moved. So nothing is proved of how low the bill is. |
 | 6. Breaks | No call but `between_matches`, `trim` and `pack` sends a discard, even by way of those three. The batches that are planned for a length of time fit in it, by the device's own estimate. | Working out how much of a break is left, so that its discards end in time, and which regions are kept back. |
 | 7. Power cuts | A sync leaves no append in memory. Saving a catalog writes only to free blocks and to the headers, and frees nothing until all of that has been flushed. | The rule itself, including that a saved file's blocks are kept until its removal is synced, and that a mount finds what was saved. |
-| 9. Packing changes no file | A break or a full pack that succeeds leaves every name and size as it was. Moving a file writes only to blocks that were free, and retires the old ones, which only a save frees. If the device fails in the moves or their save, the file system stops. | That the right bytes are copied, in order, and that a mount finds the same files after a failure or a power cut. |
+| 9. Packing changes no file | A break or a full pack that succeeds leaves every name and size as it was. Moving a file writes only to blocks that were free, and retires the old ones, which only a save frees. If the moves or their save fail, the file system stops. | That the right bytes are copied, in order, and that a mount finds the same files after a failure or a power cut. |
 | 11. What moves | No call but `between_matches` and `pack` runs the code that moves a file's blocks. The regions that are chosen for it never hold a header, or count more live blocks than the percentage allows. | That a break passes on its `pack_percent`, that only the chosen regions are emptied, that the emptiest go first and to the fullest, and how much is copied at a time. |
 | 8, 10, 12 and 13 | Nothing. | That packing pays, that a break packs what fits and ends in time, the bill after a full pack, and that there's always room. |
 

@@ -219,7 +219,6 @@ pub fn split_by_region(extent: Extent, shape: Geometry) -> List<Extent> {
 
   var runs = List<Extent>(), first = extent.first
   while first < extent.end {
-    invariant extent.first <= first <= extent.end
     invariant every block: Int { times_in(runs, block) == Int(extent.first <= block < first) }
 
     end = min(extent.end, shape.extent_of(shape.region_of(first)).end)
