@@ -1,13 +1,11 @@
 # Notes
 
 ## Open questions about the spec
-- **What if a break's moves take longer than the device estimated?** Rules 6 and 8 can then clash,
-  and I kept rule 6. The break sends only the discards that still fit, and later ones send the rest.
-- **Is moving only the catalog "packing"?** I took it not to be. So a break still does it, as it did
-  before, even if the regions that this empties are kept back or have to wait for a later break.
+None.
 
 ## Rules that must always hold
-1. A discard never covers a live block: I read back what I wrote, until I remove the file.
+1. A discard never covers a live block: I read back what I wrote, until I remove the file or cut
+   those bytes off.
 2. No block is reused while its discard is in flight.
 3. Only whole, aligned regions are discarded.
 4. After a full trim, I'm billed for exactly the regions that hold live data or bookkeeping.
@@ -16,7 +14,9 @@
    in time.
 7. Files survive a restart, and a power cut loses nothing that I synced.
 8. Packing always pays. When a call that moved files' blocks has succeeded and its discards have
-   ended, I'm billed for fewer regions than if it had moved none.
+   ended, I'm billed for fewer regions than if it had moved none. On a device that's slower than its
+   estimates, a break sends only the discards that still fit, and its packing may pay only at a
+   later break.
 9. Packing never changes a file's name, size or bytes, even if the power is cut or the device fails
    partway.
 10. All that a break does after its first sync ends within its gap, on a device whose estimates are
@@ -25,17 +25,26 @@
 12. After a full pack, I'm billed for at most one region more than the fewest that could hold the
     live blocks, with the bookkeeping counted twice.
 13. Packing never fails for lack of room, and files can always be removed afterward.
+14. A file that's just been shortened has exactly the bytes that it had before the new end, and no
+    other file has changed.
+15. After a trim, I'm not billed for a region that holds only bytes that were cut off.
 
 ## Other rules that a user would notice
 - A saved file that's removed stays live until the next sync. That goes for all its blocks, even
-  those appended since, and until then they don't count as room in rule 5.
+  those appended since, and until then they don't count as room in rule 5. The same goes for the
+  blocks that are cut off a saved file.
+- If a saved file is cut partway through a block on the disk, and is appended to before the next
+  sync, that block is replaced by a new one. The old one stays live until that sync. This isn't a
+  move in rule 11 or in `usage()`, and it never makes an append fail as `full`.
 - The horizon decides which discards are likely to be wasted.
 - Files' bytes have no checksums, so damage to them isn't noticed.
 - A power cut in a blank disk's first format may leave it damaged. It then needs another format.
 - `create` and `append` sync by themselves if that may avoid a full disk or another billed region.
-  So a change can become durable before it's synced. For the bill, they only do it if the removed
-  files have more blocks than the catalog, and new blocks might otherwise go in a released region,
-  or in one that only holds removed files.
+  So a change can become durable before it's synced. For the bill, they only do it if it would free
+  more blocks than the catalog has, and new blocks might otherwise go in a released region, or in
+  one that only holds what was removed or cut off.
+- Moving only the catalog isn't packing. A break does it even if the regions that this empties are
+  kept back, or have to wait for a later break.
 - Packing empties the emptiest regions first, and never the one with the headers. Blocks move only
   to regions that already hold live blocks, fullest first. The bookkeeping counts toward how full a
   region is.
