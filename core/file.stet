@@ -105,7 +105,39 @@ pub fn File.give_up(self, edit volume: Volume) {
       volume.space.held(block) == (old volume).space.held(block) - times_among(@pieces[..at], block)
     }
 
-    if @is_saved { volume.retire(piece.extent) } else { volume.free(piece.extent) }
+    @give_up_extent(edit volume, piece.extent)
+  }
+}
+
+fn File.give_up_extent(self, edit volume: Volume, extent: Extent) {
+  proved require volume.space.holds(extent)
+
+  if @is_saved { volume.retire(extent) } else { volume.free(extent) }
+}
+
+// Keeps the first `size` bytes, and gives up the blocks that have none of them.
+pub fn File.shorten(edit self, edit volume: Volume, size: Size) {
+  proved require @is_held_in(volume) and size <= @length()
+
+  if size < @stored {
+    @keep_blocks(edit volume, size.ceil_div(volume.space.shape.block_size))
+    @stored = size
+  }
+
+  // What's cut off no longer counts against the limit on buffers, so its memory has to go too.
+  @buffer.truncate(size - @stored)
+  @buffer.shrink_to_fit()
+}
+
+// Gives up all but its first `count` blocks.
+fn File.keep_blocks(edit self, edit volume: Volume, count: Int) {
+  proved require @is_held_in(volume)
+
+  while @pieces.last() is some(last) and last.start + last.extent.size() > count {
+    kept = max(count - last.start, 0)
+    cut = Extent { first: last.extent.first + kept, end: last.extent.end }
+    if kept == 0 { _ = @pieces.pop() } else { @pieces[@pieces.size - 1].extent.end = cut.first }
+    @give_up_extent(edit volume, cut)
   }
 }
 

@@ -34,3 +34,25 @@ test "pieces that end up side by side are joined" {
   expect file.move_out(edit volume, 9) == 3 and file.read(0, file.size(), 64) == bytes
   expect file.pieces == [Piece { start: 0, extent: extent(4, 8) }]
 }
+
+test "a saved file can be cut at any byte, and retires the blocks that it no longer needs" {
+  var volume = Volume.open()
+  var file = file_at(edit volume, [extent(21, 22), extent(11, 13), extent(4, 5)])
+  file.add_to_buffer(sample(20))
+  bytes = file.read(0, file.size(), 64)
+  size = each(0..267)
+  file.shorten(edit volume, size)
+  expect file.size() == size and file.read(0, size, 64) == bytes[..size]
+
+  blocks = min(size.ceil_div(64), 4)
+  expect file.pieces.sum(piece => piece.extent.size()) == blocks
+  expect volume.space.live_blocks == 4 and volume.space.retired_blocks == 4 - blocks
+}
+
+test "a file that was never saved frees what's cut off at once" {
+  var volume = Volume.open(), file = File.new()
+  file.write_out(edit volume, sample(300))
+  (size, blocks) = each((257, 5), (256, 4), (1, 1), (0, 0))
+  file.shorten(edit volume, size)
+  expect volume.space.live_blocks == blocks and volume.space.retired.is_empty()
+}
