@@ -361,7 +361,7 @@ fn FileSystem.mark_saved(edit self) {
     and every _, file in @files { file.buffer.is_empty() }
   claim not @has_changed and every name: Text { have_same_size(@files, old @files, name) }
 
-  for _, edit file in @files { file.is_saved = true }
+  for _, edit file in @files { file.mark_saved() }
   @has_changed = false
 }
 

@@ -14,7 +14,11 @@ pub type File {
   pub readonly buffer: List<u8> = [],
 
   // Whether the catalog on the disk lists it, so that a power cut could bring it back.
-  pub is_saved: Bool = false,
+  pub readonly is_saved: Bool = false,
+
+  // Whether it ends partway through a block because of a cut that hasn't been saved. A power cut
+  // could bring back the rest of that block, so it mustn't be overwritten.
+  pub readonly has_cut_block: Bool = false,
 }
   claim every piece in @pieces { piece.extent.first < piece.extent.end }
 
@@ -73,6 +77,11 @@ pub fn File.from_saved(size: Int, extents: [Extent], block_size: Int) -> File? {
   if blocks_left == 0 { file } else { none }
 }
 
+pub fn File.mark_saved(edit self) {
+  @is_saved = true
+  @has_cut_block = false
+}
+
 // Makes a saved file's blocks live. If it returns false, the volume should be dropped.
 pub fn File.occupy(self, edit volume: Volume) -> Bool {
   claim volume.space.retired == old volume.space.retired
@@ -120,8 +129,10 @@ pub fn File.shorten(edit self, edit volume: Volume, size: Size) {
   proved require @is_held_in(volume) and size <= @length()
 
   if size < @stored {
-    @keep_blocks(edit volume, size.ceil_div(volume.space.shape.block_size))
+    block_size = volume.space.shape.block_size
+    @keep_blocks(edit volume, size.ceil_div(block_size))
     @stored = size
+    @has_cut_block = @is_saved and size % block_size != 0
   }
 
   // What's cut off no longer counts against the limit on buffers, so its memory has to go too.
@@ -186,7 +197,8 @@ fn File.store(edit self, edit volume: Volume, bytes: [u8]) {
   claim if succeeds { @stored == old @stored + bytes.size }
   claim volume.space.shape == old volume.space.shape
 
-  @add_blocks(edit volume, bytes[@fill_last_block(volume, bytes)..])
+  filled = @fill_last_block(edit volume, bytes)
+  @add_blocks(edit volume, bytes[filled..])
   @stored += bytes.size
 }
 
@@ -212,8 +224,9 @@ fn File.add_blocks(edit self, edit volume: Volume, bytes: [u8]) {
   }
 }
 
-// Adds as many of the bytes as fit in the last block, and returns their number.
-fn File.fill_last_block(self, volume: Volume, bytes: [u8]) -> Size {
+// Adds as many of the bytes as fit in the last block, and returns their number. If that block was
+// cut, a new one takes its place.
+fn File.fill_last_block(edit self, edit volume: Volume, bytes: [u8]) -> Size {
   proved require @is_held_in(volume)
 
   block_size = volume.space.shape.block_size
@@ -225,7 +238,14 @@ fn File.fill_last_block(self, volume: Volume, bytes: [u8]) -> Size {
   var block = List.filled(block_size, u8(0))
   Device.read(last, edit block)
   block[used..used + added.size].copy_from(added)
-  volume.write(last, block)
+  if @has_cut_block {
+    @keep_blocks(edit volume, @stored / block_size)
+    @has_cut_block = false
+    @add_blocks(edit volume, block)
+  } else {
+    volume.write(last, block)
+  }
+
   added.size
 }
 

@@ -56,3 +56,25 @@ test "a file that was never saved frees what's cut off at once" {
   file.shorten(edit volume, size)
   expect volume.space.live_blocks == blocks and volume.space.retired.is_empty()
 }
+
+test "an append replaces a block that was cut, just once, and leaves the saved bytes alone" {
+  var volume = Volume.open()
+  saved = file_at(edit volume, [extent(21, 22), extent(11, 13)])
+  bytes = saved.read(0, saved.size(), 64)
+  (size, retired) = each((1, 3), (64, 2), (65, 2), (181, 1))
+  var file = copy saved
+  file.shorten(edit volume, size)
+  file.write_out(edit volume, [])
+  for _ in 0..3 { file.write_out(edit volume, [0]) }
+  expect file.read(0, size + 3, 64) == bytes[..size] + [0, 0, 0]
+  expect saved.read(0, saved.size(), 64) == bytes and volume.space.retired_blocks == retired
+}
+
+test "once a cut has been saved, an append fills the same block" {
+  var volume = Volume.open()
+  var file = file_at(edit volume, [extent(11, 13)])
+  file.shorten(edit volume, 70)
+  file.mark_saved()
+  file.write_out(edit volume, [0])
+  expect file.pieces == [Piece { start: 0, extent: extent(11, 13) }]
+}
