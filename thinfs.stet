@@ -36,7 +36,7 @@ claim never uses File.move_out except [FileSystem.between_matches, FileSystem.pa
 claim never uses Volume.free_retired except [Bookkeeping.save]
 
 pub type MountError = bookkeeping.MountError
-pub type Problem = exists(Text) | missing(Text) | full
+pub type Problem = exists(Text) | missing(Text) | full | too_short(Text)
 
 Problem is Shown {
   fn text(self) -> Text {
@@ -44,6 +44,7 @@ Problem is Shown {
       :exists(name) => "there's already a file named {name}"
       :missing(name) => "there's no file named {name}"
       :full => "the disk is full"
+      :too_short(name) => "the file named {name} is already shorter than that"
     }
   }
 }
@@ -218,7 +219,8 @@ pub fn FileSystem.append(edit self, name: Str, bytes: [u8]) fails Problem | Devi
   @check_running()
   found = @files.get(name) else fail Problem.missing(name)
   blocks = found.blocks_to_add(bytes.size, @volume.space.shape.block_size)
-  if blocks > 0 { @make_room(blocks, 0) }
+  replacements = found.blocks_to_replace(bytes.size)
+  if blocks + replacements > 0 { @make_room(blocks, 0, replacements) }
   if bytes.is_empty() { return }
 
   @has_changed = true
@@ -234,9 +236,11 @@ pub fn FileSystem.append(edit self, name: Str, bytes: [u8]) fails Problem | Devi
   prove blocks
     == (file.length() + bytes.size).ceil_div(block_size) - file.length().ceil_div(block_size)
   if file.buffer.is_empty() { @buffered_files.add(name) }
+
+  // If making room took a sync, there's no longer a block to replace.
+  @blocks_owed += blocks + file.blocks_to_replace(bytes.size)
   file.add_to_buffer(bytes)
   @buffered_bytes += bytes.size
-  @blocks_owed += blocks
 }
 
 fn FileSystem.write_buffers(edit self) {
@@ -280,15 +284,15 @@ fn FileSystem.write_out(edit self, name: Str, bytes: [u8]) {
   @catalog_size += (file.pieces.size - pieces_before) * catalog.bytes_per_extent
 }
 
-// A sync frees the blocks of removed files. So it's tried before the disk is called full, and also
-// before new blocks would bill another region or keep one of theirs billed, as long as it would
-// free more than it writes.
-fn FileSystem.make_room(edit self, blocks: Int, catalog_bytes: Int) {
+// A sync frees the blocks that were removed or cut off. So it's tried before the disk is called
+// full, and also before new blocks would bill another region or keep one of theirs billed, as long
+// as it would free more than it writes. It also saves each cut, which then needs no replacement.
+fn FileSystem.make_room(edit self, blocks: Int, catalog_bytes: Int, replacements: Int = 0) {
   claim if succeeds {
     every name: Text { have_same_size(@files, old @files, name) }
   }
 
-  needed = @blocks_needed(blocks, catalog_bytes)
+  needed = @blocks_needed(blocks + replacements, catalog_bytes)
   space = @volume.space
   could_save = needed > space.paid_for_blocks() and space.retired_blocks > @books.block_count
   if could_save or needed > space.free_blocks() {
@@ -328,6 +332,24 @@ pub fn FileSystem.remove(edit self, name: Str) fails Problem | DeviceError {
   @buffered_bytes -= file.buffer.size
   @blocks_owed -= file.blocks_owed(@volume.space.shape.block_size)
   @catalog_size -= catalog.entry_size(name, file.pieces.size)
+  @has_changed = true
+}
+
+// Keeps a file's first `size` bytes, and sends the device no request. What's cut off is given back
+// as a removed file is.
+pub fn FileSystem.shorten(edit self, name: Str, size: Size) fails Problem | DeviceError {
+  @check_running()
+  edit file = @files.get(name) else fail Problem.missing(name)
+  if size > file.size() { fail Problem.too_short(name) }
+  if size == file.size() { return }
+
+  block_size = @volume.space.shape.block_size
+  (pieces, buffered, owed) = (file.pieces.size, file.buffer.size, file.blocks_owed(block_size))
+  file.shorten(edit @volume, size)
+  @catalog_size -= (pieces - file.pieces.size) * catalog.bytes_per_extent
+  @buffered_bytes -= buffered - file.buffer.size
+  @blocks_owed -= owed - file.blocks_owed(block_size)
+  if file.buffer.is_empty() { @buffered_files.swap_remove(name) }
   @has_changed = true
 }
 

@@ -362,6 +362,10 @@ test "after a change fails, nothing more is done until the disk is mounted again
   expect fs.append("a", [1]) fails DeviceError { .. }
   expect fs.read("a") fails DeviceError { .. }
   expect fs.remove("a") fails DeviceError { .. }
+  for (name, size) in [("a", 0), ("a", 256), ("a", 257), ("b", 0)] {
+    expect fs.shorten(name, size) fails DeviceError { .. }
+  }
+
   expect fs.between_matches(1s) fails DeviceError { .. }
   expect fs.trim() fails DeviceError { .. }
   expect fs.pack() fails DeviceError { .. }

@@ -159,15 +159,22 @@ pub fn File.blocks_to_add(self, bytes: Int, block_size: Int) -> Int {
   (@size() + bytes).ceil_div(block_size) - @size().ceil_div(block_size)
 }
 
+// The first bytes that follow a cut also need a block to replace the one that was cut.
+pub fn File.blocks_to_replace(self, bytes: Int) -> Int {
+  Int(@has_cut_block and @buffer.is_empty() and bytes > 0)
+}
+
 // How many blocks writing out the buffer will take.
 pub fn File.blocks_owed(self, block_size: Int) -> Int {
-  @size().ceil_div(block_size) - @stored.ceil_div(block_size)
+  replaced = Int(@has_cut_block and not @buffer.is_empty())
+  @size().ceil_div(block_size) - @stored.ceil_div(block_size) + replaced
 }
 
 pub spec fn File.length(self) -> Int { @stored + @buffer.size }
 
 pub spec fn File.owed(self, block_size: BlockSize) -> Int {
-  (@stored + @buffer.size).ceil_div(block_size) - @stored.ceil_div(block_size)
+  replaced = Int(@has_cut_block and @buffer.size > 0)
+  (@stored + @buffer.size).ceil_div(block_size) - @stored.ceil_div(block_size) + replaced
 }
 
 pub fn File.add_to_buffer(edit self, bytes: [u8]) { @buffer.extend(bytes) }
