@@ -96,7 +96,7 @@ type Files = Map<Text, List<u8>>
 fn take_step(edit fs: FileSystem, edit files: Files, edit durable: List<Files>, edit rng: Rng) {
   durable.push_unique(files)
   name = "é".repeat([0, 1, 2, 60][rng.below(4)])
-  match rng.below(10) {
+  match rng.below(12) {
     0 => {
       if rng.chance(0.5) { fs.trim() } else { fs.pack() }
       durable = [files]
@@ -114,6 +114,11 @@ fn take_step(edit fs: FileSystem, edit files: Files, edit durable: List<Files>, 
     3 | 4 => {
       fs.remove(name)
       _ = files.swap_remove(name)
+    }
+    5 | 6 => {
+      size = rng.below(files[name].size + 1)
+      fs.shorten(name, size)
+      files[name].truncate(size)
     }
     else => {
       bytes = rng.bytes(rng.below([40, 600][rng.below(2)]))

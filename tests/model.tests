@@ -15,6 +15,7 @@ type Files = Map<Text, List<u8>>
 type Step =
   | create(Text)
   | append(Text, List<u8>)
+  | shorten(Text, Size)
   | remove(Text)
   | sync
   | between_matches(Duration)
@@ -22,9 +23,9 @@ type Step =
   | pack
   | wait(Duration)
 
-fn random_step(edit rng: Rng) -> Step {
+fn random_step(edit rng: Rng, files: Files) -> Step {
   name = "replay {rng.below(5)}"
-  match rng.below(21) {
+  match rng.below(25) {
     0..=3 => :create(name)
     4..=10 => :append(name, sample(rng.below([3, 100, 900][rng.below(3)]), rng.below(1000)))
     11..=13 => :remove(name)
@@ -32,8 +33,15 @@ fn random_step(edit rng: Rng) -> Step {
     15..=17 => :between_matches(rng.below(200) * 1ms)
     18 => :trim
     19 => :pack
+    20..=23 => :shorten(name, random_cut(edit rng, files.get(name)?.size else 0))
     else => :wait([30ms, 1h][rng.below(2)])
   }
+}
+
+// A new size that's anywhere, at the end of a block, or close to the present one on either side.
+fn random_cut(edit rng: Rng, size: Size) -> Size {
+  anywhere = rng.below(size + 1)
+  [anywhere, anywhere / 64 * 64, max(size + 1 - rng.below(6), 0)][rng.below(3)]
 }
 
 type Model {
@@ -47,23 +55,24 @@ type Model {
 
 // Takes a step that wasn't refused.
 fn Model.apply(edit self, step: Step) {
-  if step is :create(_) | :remove(_) or (step is :append(_, added) and not added.is_empty()) {
-    @watcher.saves_since_change = 0
-  }
-
+  before = @files
   match step {
     :create(name) => @files[name] = []
     :append(name, bytes) => @files[name].extend(bytes)
+    :shorten(name, size) => @files[name].truncate(size)
     :remove(name) => _ = @files.swap_remove(name)
     :sync | :between_matches(_) | :trim | :pack => @durable = [@files]
     :wait(_) => {}
   }
+
+  if @files != before { @watcher.saves_since_change = 0 }
 }
 
 fn call(edit fs: FileSystem, step: Step) {
   match step {
     :create(name) => fs.create(name)
     :append(name, bytes) => fs.append(name, bytes)
+    :shorten(name, size) => fs.shorten(name, size)
     :remove(name) => fs.remove(name)
     :sync => fs.sync()
     :between_matches(gap) => fs.between_matches(gap)
@@ -75,9 +84,13 @@ fn call(edit fs: FileSystem, step: Step) {
 
 // Takes the step in both. If the device fails, the model is left as it was before the step.
 fn take_step(edit fs: FileSystem, edit model: Model, edit disk: SimDisk, step: Step) {
-  if step is not :remove(_) and step is not :wait(_) { model.durable.push(model.files) }
+  if step is not :shorten(_, _) | :remove(_) | :wait(_) { model.durable.push(model.files) }
   if step is :wait(span) { disk.advance(span) }
   if step is :remove(name) and model.files.has(name) { model.watcher.note_removal(name, fs, disk) }
+  if step is :shorten(name, size) and model.files.has(name) {
+    model.watcher.note_cut(name, size, fs, disk)
+  }
+
   deadline = disk.time + if step is :between_matches(gap) { gap } else { 0s }
   (discards_before, moved_before) = (disk.meter.discards, model.watcher.moved_blocks)
   saves_once_synced = max(model.watcher.saves_since_change, 1)
@@ -91,8 +104,11 @@ fn take_step(edit fs: FileSystem, edit model: Model, edit disk: SimDisk, step: S
 
   match step {
     :create(name) if model.files.has(name) => expect refusal == Problem.exists(name)
-    :append(name, _) | :remove(name) if not model.files.has(name) => {
+    :append(name, _) | :shorten(name, _) | :remove(name) if not model.files.has(name) => {
       expect refusal == Problem.missing(name)
+    }
+    :shorten(name, size) if size > model.files[name].size => {
+      expect refusal == Problem.too_short(name)
     }
     :create(name) if refusal == Problem.full => expect_full(model.files, disk, 0, 24 + name.size)
     :append(name, bytes) if refusal == Problem.full => {
@@ -131,6 +147,14 @@ fn files_in(fs: FileSystem, disk: SimDisk) -> Files {
   later.recover()
   later.advance(1h)
   with Device = edit later { Map.of(fs.names(), name => (name, fs.read(name))) }
+}
+
+// What a mount would find, if every write so far had reached the disk.
+fn files_after_a_crash(disk: SimDisk) -> Files {
+  var same = copy disk
+  same.recover()
+  fs = with Device = edit same { FileSystem.mount() }
+  files_in(fs, same)
 }
 
 // Expects that there's no room for these blocks and bytes of catalog, by the rule in NOTES.md.
@@ -211,7 +235,7 @@ test "it agrees with a Map, and keeps the rules" (seed: u32) {
   var model = Model { watcher: Watcher.new(disk) }
   for _ in 0..150 {
     if rng.chance(0.05) { disk.fail_after(rng.below(12)) }
-    step = random_step(edit rng)
+    step = random_step(edit rng, model.files)
     take_step(edit fs, edit model, edit disk, step) catch DeviceError(_) {
       expect_stopped(edit fs, disk)
       fs = restart(edit disk, edit rng, options)
@@ -222,6 +246,7 @@ test "it agrees with a Map, and keeps the rules" (seed: u32) {
     }
 
     expect files_in(fs, disk) == model.files
+    if step is :append(_, _) { expect model.durable.has(files_after_a_crash(disk)) }
     usage = with Device = edit disk { fs.usage() }
     expect usage == model.watcher.usage(disk)
     if step is :sync | :between_matches(_) | :trim | :pack { expect_no_wasted_move(disk) }

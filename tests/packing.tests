@@ -10,8 +10,8 @@ import ./on_disk { Synced }
 
 type Server { disk: SimDisk, fs: FileSystem, options: Options }
 
-// Records files side by side, often until the disk is full, and removes some. The same seed gives
-// the same server, so that two calls can be compared.
+// Records files side by side, often until the disk is full, and removes or shortens some. The same
+// seed gives the same server, so that two calls can be compared.
 fn after_a_purge(seed: Int, pack_percent: thinfs.Percent) -> Server {
   var rng = random.new(seed)
   region_blocks = [2, 5, 16, 32][rng.below(4)]
@@ -38,6 +38,7 @@ fn after_a_purge(seed: Int, pack_percent: thinfs.Percent) -> Server {
     fs.append("0", sample(rng.below(3) * shape.region_bytes())) catch Problem.full {}
     share = [0.2, 0.5, 0.8][rng.below(3)]
     for name in fs.names() {
+      if rng.chance(0.2) { fs.shorten(name, rng.below(fs.read(name).size + 1)) }
       if rng.chance(share) { fs.remove(name) }
     }
 

@@ -42,18 +42,30 @@ fn Watcher.note_sync(edit self) {
   @saves_since_change += 1
 }
 
-// Call this just before a file is removed. Its blocks are freed at once, unless a sync has saved
-// it.
+// Call this just before a file is removed.
 pub fn Watcher.note_removal(edit self, name: Str, fs: FileSystem, disk: SimDisk) {
-  if @saved_files.swap_remove(name) { return }
+  @note_cut(name, 0, fs, disk)
+  @saved_files.swap_remove(name)
+}
 
+// Call this just before a file is shortened. The blocks that are cut off are freed at once, unless
+// a sync has saved the file.
+pub fn Watcher.note_cut(edit self, name: Str, size: Size, fs: FileSystem, disk: SimDisk) {
+  if @saved_files.has(name) { return }
+
+  cut = blocks_read(name, none, fs, disk).difference(blocks_read(name, size, fs, disk))
+  @live = @live.difference(cut)
+}
+
+// The blocks that hold a file's first `count` bytes, or all of them.
+fn blocks_read(name: Str, count: Size?, fs: FileSystem, disk: SimDisk) -> Set<Int> {
   var same = copy disk, reads = ReadLog {}
   same.recover()
   with Device = edit same {
-    with Device = edit reads { _ = fs.read(name) }
+    with Device = edit reads { _ = fs.read(name, 0, count) }
   }
 
-  @live = @live.difference(reads.blocks)
+  reads.blocks
 }
 
 type ReadLog { blocks: Set<Int> = Set() }
