@@ -8,7 +8,7 @@ pub module
 
 import ./core/bookkeeping { Bookkeeping }
 import ./core/catalog
-import ./core/file { File }
+import ./core/file { File, has_freed_nothing }
 import ./core/forecast { Forecast, Period }
 import ./core/packing
 import ./core/rehearsal { Rehearsal }
@@ -120,6 +120,7 @@ pub unique type FileSystem {
   claim every name, file in @files {
     file.buffer.is_empty() or (@buffered_files.has(name) and @has_changed)
   }
+  claim @has_changed or every _, file in @files { not file.has_cut_block }
   claim every method { @volume.space.shape == old @volume.space.shape }
   // No other call sends a discard, even by way of these three.
   claim every pub method except [between_matches, trim, pack] { Device.discard never called }
@@ -338,6 +339,21 @@ pub fn FileSystem.remove(edit self, name: Str) fails Problem | DeviceError {
 // Keeps a file's first `size` bytes, and sends the device no request. What's cut off is given back
 // as a removed file is.
 pub fn FileSystem.shorten(edit self, name: Str, size: Size) fails Problem | DeviceError {
+  spec before = old @files
+  claim never uses Device
+
+  // Nothing else refuses it, such as a full disk, and a refusal changes nothing.
+  claim succeeds == (old @failure is none and before.has(name) and size <= before[name].length())
+  claim if fails or size == before[name].length() { identical(self, old self) }
+  claim if succeeds {
+    @files[name].is_start_of(before[name], size, @volume.space.shape.block_size)
+  }
+
+  claim every other: Text { other == name or @files.get(other) == before.get(other) }
+
+  // A power cut would bring back all of a saved file, so none of its blocks can be reused yet.
+  claim if succeeds and before[name].is_saved { has_freed_nothing(@volume, old @volume) }
+
   @check_running()
   edit file = @files.get(name) else fail Problem.missing(name)
   if size > file.size() { fail Problem.too_short(name) }

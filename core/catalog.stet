@@ -31,7 +31,7 @@ pub fn encode(files: Map<Text, File>) -> List<u8> {
 // that their extents are on the disk, and don't overlap.
 pub fn decode(bytes: [u8], block_size: Int) -> Map<Text, File>? {
   claim if result is some(files) {
-    every _, file in files { file.buffer.is_empty() }
+    every _, file in files { file.buffer.is_empty() and not file.has_cut_block }
   }
 
   var files = Map<Text, File>(), input = cursor.new(bytes)

@@ -21,6 +21,7 @@ pub type File {
   pub readonly has_cut_block: Bool = false,
 }
   claim every piece in @pieces { piece.extent.first < piece.extent.end }
+  claim @is_saved or not @has_cut_block
 
 // How many of its pieces have this block.
 pub spec fn File.times_has(self, block: Int) -> Int { times_among(@pieces, block) }
@@ -33,11 +34,20 @@ pub spec fn File.is_held_in(self, volume: Volume) -> Bool {
   every block: Int { @times_has(block) <= volume.space.held(block) }
 }
 
-// A file only writes to its own blocks and to free ones, and so never to a retired one.
+spec fn File.ends_with(self, block: Int) -> Bool {
+  @pieces.last() is some(piece) and block == piece.extent.end - 1
+}
+
+spec fn File.may_write_block(self, volume: Volume, block: Int) -> Bool {
+  (@ends_with(block) and not @has_cut_block) or not volume.space.is_live(block)
+}
+
+// A file only writes to free blocks, and to its own last one if that wasn't cut. So it never writes
+// to a retired one.
 pub spec fn File.may_write(self, volume: Volume, first: Int, bytes: Int) -> Bool {
   end = first + bytes.ceil_div(volume.space.shape.block_size)
   every block: Int {
-    if first <= block < end { @times_has(block) > 0 or not volume.space.is_live(block) }
+    if first <= block < end { @may_write_block(volume, block) }
   }
 }
 
@@ -49,18 +59,53 @@ pub spec fn are_free(volume: Volume, first: Int, bytes: Int) -> Bool {
   }
 }
 
-spec fn has_freed_nothing(volume: Volume, before: Volume) -> Bool {
+pub spec fn has_freed_nothing(volume: Volume, before: Volume) -> Bool {
   every block: Int {
     if before.space.is_live(block) { volume.space.is_live(block) }
   }
 }
 
-// Whether the file has gained just the blocks that the volume has handed out.
+// Whether the file has gained just the blocks that the volume has handed out. Nothing may have been
+// retired, unless a cut block was replaced.
 pub spec fn File.has_kept_up(self, before: File, volume: Volume, volume_before: Volume) -> Bool {
-  volume.space.retired == volume_before.space.retired and every block: Int {
+  has_replaced = before.has_cut_block and not @has_cut_block
+  (has_replaced or volume.space.retired == volume_before.space.retired) and every block: Int {
     @times_has(block) - before.times_has(block)
       == volume.space.held(block) - volume_before.space.held(block)
   }
+}
+
+// Whether the volume has taken back just the blocks that the file has lost. If the file was saved,
+// they all have to be live still.
+spec fn File.has_given_up(self, before: File, volume: Volume, volume_before: Volume) -> Bool {
+  volume.space.shape == volume_before.space.shape
+    and (not before.is_saved or has_freed_nothing(volume, volume_before))
+    and every block: Int {
+      @times_has(block) - before.times_has(block)
+        == volume.space.held(block) - volume_before.space.held(block)
+    }
+}
+
+// Whether this block of the disk is the one that has `position` of the file's blocks before it.
+spec fn File.has_at(self, position: Int, block: Int) -> Bool {
+  any piece in @pieces {
+    piece.extent.has(block) and position == piece.start + block - piece.extent.first
+  }
+}
+
+spec fn File.has_same_first_blocks(self, other: File, count: Int) -> Bool {
+  every position in 0..count {
+    every block: Int { @has_at(position, block) == other.has_at(position, block) }
+  }
+}
+
+// Whether it has just the other's first `size` bytes, in the same blocks or else in its buffer.
+pub spec fn File.is_start_of(self, other: File, size: Int, block_size: BlockSize) -> Bool {
+  @length() == size
+    and @stored == min(size, other.stored)
+    and @has_same_first_blocks(other, @stored.ceil_div(block_size))
+    and @buffer.size <= other.buffer.size
+    and @buffer == other.buffer[..@buffer.size]
 }
 
 pub fn File.new() -> File { File {} }
@@ -127,6 +172,8 @@ fn File.give_up_extent(self, edit volume: Volume, extent: Extent) {
 // Keeps the first `size` bytes, and gives up the blocks that have none of them.
 pub fn File.shorten(edit self, edit volume: Volume, size: Size) {
   proved require @is_held_in(volume) and size <= @length()
+  claim @is_start_of(old self, size, volume.space.shape.block_size)
+  claim @has_given_up(old self, volume, old volume)
 
   if size < @stored {
     block_size = volume.space.shape.block_size
@@ -143,8 +190,13 @@ pub fn File.shorten(edit self, edit volume: Volume, size: Size) {
 // Gives up all but its first `count` blocks.
 fn File.keep_blocks(edit self, edit volume: Volume, count: Int) {
   proved require @is_held_in(volume)
+  claim @has_same_first_blocks(old self, count)
+  claim @has_given_up(old self, volume, old volume)
 
   while @pieces.last() is some(last) and last.start + last.extent.size() > count {
+    invariant @has_same_first_blocks(old self, count)
+    invariant @has_given_up(old self, volume, old volume)
+
     kept = max(count - last.start, 0)
     cut = Extent { first: last.extent.first + kept, end: last.extent.end }
     if kept == 0 { _ = @pieces.pop() } else { @pieces[@pieces.size - 1].extent.end = cut.first }
@@ -165,7 +217,9 @@ pub fn File.blocks_to_replace(self, bytes: Int) -> Int {
 }
 
 // How many blocks writing out the buffer will take.
-pub fn File.blocks_owed(self, block_size: Int) -> Int {
+pub fn File.blocks_owed(self, block_size: BlockSize) -> Int {
+  claim result == @owed(block_size)
+
   replaced = Int(@has_cut_block and not @buffer.is_empty())
   @size().ceil_div(block_size) - @stored.ceil_div(block_size) + replaced
 }
@@ -189,6 +243,7 @@ pub fn File.write_out(edit self, edit volume: Volume, bytes: [u8]) {
   claim if succeeds { @has_kept_up(old self, volume, old volume) }
   claim @buffer.is_empty() and volume.space.shape == old volume.space.shape
   claim if succeeds { @stored == old @stored + old @buffer.size + bytes.size }
+  claim @owed(volume.space.shape.block_size) == 0 and (old @has_cut_block or not @has_cut_block)
 
   @store(edit volume, replace(edit @buffer, []))
   @store(edit volume, bytes)
@@ -201,8 +256,14 @@ fn File.store(edit self, edit volume: Volume, bytes: [u8]) {
   }
 
   claim if succeeds { @has_kept_up(old self, volume, old volume) }
+  claim if succeeds { has_freed_nothing(volume, old volume) }
   claim if succeeds { @stored == old @stored + bytes.size }
-  claim volume.space.shape == old volume.space.shape
+  claim @buffer == old @buffer and volume.space.shape == old volume.space.shape
+  claim if succeeds and not @has_cut_block {
+    every block: Int {
+      if @ends_with(block) { (old self).may_write_block(old volume, block) }
+    }
+  }
 
   filled = @fill_last_block(edit volume, bytes)
   @add_blocks(edit volume, bytes[filled..])
@@ -215,6 +276,12 @@ fn File.add_blocks(edit self, edit volume: Volume, bytes: [u8]) {
   claim if succeeds { @has_kept_up(old self, volume, old volume) }
   claim if succeeds { has_freed_nothing(volume, old volume) }
   claim volume.space.shape == old volume.space.shape
+  claim if bytes.is_empty() { @pieces == old @pieces }
+  claim if succeeds and not bytes.is_empty() {
+    every block: Int {
+      if @ends_with(block) { not (old volume).space.is_live(block) }
+    }
+  }
 
   block_size = volume.space.shape.block_size
   var rest = bytes
@@ -223,6 +290,8 @@ fn File.add_blocks(edit self, edit volume: Volume, bytes: [u8]) {
     invariant every block: Int {
       @times_has(block) == (old self).times_has(block) + times_in(extents[..at], block)
     }
+
+    invariant if at == 0 { @pieces == old @pieces } else { @ends_with(extents[at - 1].end - 1) }
 
     part = rest.first_items(extent.size() * block_size)
     volume.write(extent.first, part)
