@@ -44,7 +44,8 @@ Counter is Device {
 fn use_every_call() {
   var first = FileSystem.format()
   first.create("a")
-  first.append("a", "replay")
+  first.append("a", "replay, and then nothing")
+  first.shorten("a", 6)
   first.sync()
 
   var fs = FileSystem.mount()

@@ -102,6 +102,34 @@ fn purge_and_pack() {
   }
 }
 
+// Restarts a round in every replay, and then cuts them all to nothing, on a disk of their own.
+fn shorten_every_replay() {
+  var disk = SparseDisk {}, started = Clock.monotonic()
+  with Device = edit disk {
+    var fs = FileSystem.format(thinfs.Options { buffer_bytes: 0 })
+    record_large_replays(edit fs)
+    fs.sync()
+    names = fs.names()
+    report("record 100,000 files once more", edit started)
+    for name in names { fs.shorten(name, 1_500_000) }
+    report("shorten each", edit started)
+    for name in names { fs.append(name, [0xff]) }
+    report("append to each, which replaces its last block", edit started)
+    fs.trim()
+
+    fs = FileSystem.mount()
+    if names.any(name => fs.size_of(name) != 1_500_001) { panic("a file has the wrong size") }
+    for name in names { fs.shorten(name, 0) }
+    fs.trim()
+    report("trim, mount, cut each to nothing, and trim", edit started)
+  }
+
+  // All that's left is the bookkeeping, which takes less than a region.
+  if disk.billed.keys() != [0] {
+    panic("{disk.billed.size} regions are billed for empty files")
+  }
+}
+
 fn main() {
   var disk = SparseDisk {}, started = Clock.monotonic()
   with Device = edit disk {
@@ -131,4 +159,5 @@ fn main() {
   }
 
   purge_and_pack()
+  shorten_every_replay()
 }
