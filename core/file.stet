@@ -194,6 +194,7 @@ fn File.keep_blocks(edit self, edit volume: Volume, count: Int) {
   claim @has_given_up(old self, volume, old volume)
 
   while @pieces.last() is some(last) and last.start + last.extent.size() > count {
+    // The blocks that it keeps stay where they were, and the volume has each one that's gone.
     invariant @has_same_first_blocks(old self, count)
     invariant @has_given_up(old self, volume, old volume)
 
