@@ -137,4 +137,5 @@ tests/model.tests runs random calls, failures and power cuts against a plain mod
 gets. tests/packing.tests packs random layouts, and compares the bill with that of a twin that moves
 nothing. tests/purge.tests fails a full pack and a break at each request, at full size.
 tests/harsh_disk.tests reads files back from a device that does the worst that its port allows, and
-test/importer.sh releases programs that import the package.
+slow/importer.sh releases programs that import the package. The gate doesn't run that one, so run
+`sh slow/importer.sh` after a change to a claim or a public call.
