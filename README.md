@@ -1,6 +1,6 @@
 # thinfs
 A file system for thinly provisioned disks, which are billed by the large regions that have been
-written. It's made for a match server's replays: files are appended to, read and removed.
+written. It's made for a match server's replays: files are appended to, read, shortened and removed.
 
 It tracks the live blocks of each region, and puts new ones in the fullest region that has room, so
 that the sparse ones drain. Between matches it tells the disk which regions are empty, in batches
@@ -39,6 +39,7 @@ demo/main.stet goes a little further. Always call a FileSystem with the device t
 | `FileSystem.format(options)` | Starts an empty file system. |
 | `FileSystem.mount(options)` | Opens one as it was last synced. |
 | `create(name)`, `append(name, bytes)`, `remove(name)` | Change a file. They send no discard. |
+| `shorten(name, size)` | Keeps a file's first `size` bytes, and appends go on from there. Like `remove`, it sends the device no request, works on a full disk, and is durable once it's synced. What's cut off is given back as a removed file is. A size past the end is refused as `too_short`. |
 | `read(name, offset, count)`, `size_of(name)`, `names()` | Read. `read(name)` returns the whole file. |
 | `sync()` | Makes every change so far durable, all at once. |
 | `between_matches(gap)` | Syncs, and then packs and sends the worthwhile discards, as far as they fit in the gap. It lasts as long as its moves, but doesn't wait for the discards. Keep calling it while the server is quiet. |
@@ -60,10 +61,10 @@ Say that a break sends 152 regions, and a match starts at once and writes every 
 batches of 16 it's blocked for 0.95s in all, and at most 100ms at a time. With batches of 1, that's
 3.6s and 25ms, since every discard pays for its own setup.
 
-A call fails with a `Problem` (`exists`, `missing` or `full`), and then no file has changed, or with
-a `DeviceError`. After a change fails with a `DeviceError`, mount the disk again. Until then,
-`names`, `size_of` and `usage` may be wrong. A power cut in a blank disk's first format may leave
-it `damaged`, so format it again.
+A call fails with a `Problem` (`exists`, `missing`, `full` or `too_short`), and then no file has
+changed, or with a `DeviceError`. After a change fails with a `DeviceError`, mount the disk again.
+Until then, `names`, `size_of` and `usage` may be wrong. A power cut in a blank disk's first format
+may leave it `damaged`, so format it again.
 
 `SimDisk` has its own clock (`advance`), a `meter` for the bill and the time blocked, and failures
 on demand (`fail_after`, `cut_power`). For another device, provide the port in device.stet, as
@@ -98,9 +99,10 @@ data. One match at a time then runs for two hours.
 | by one `pack()`, which waits for its discards | 22 | 2.4s | 15,372 |
 
 On a 1 TiB device that takes no time (test/scale.stet), a small append takes about 35ns. With
-100,000 files and 500 GiB of replays, a sync takes 35ms, a mount 55ms, and the whole run 150 MB of
+100,000 files and 500 GiB of replays, a sync takes 35ms, a mount 55ms, and the whole run 180 MB of
 memory. With half of those purged, a break of 50ms computes for about 15ms, one of 20s for 0.3s, and
-a full pack for 5s, to move 120 GiB. A break with nothing to pack takes about 1ms.
+a full pack for 5s, to move 120 GiB. A break with nothing to pack takes about 1ms. Shortening
+all 100,000 files takes about 20ms.
 
 Each sync writes the whole catalog, so it isn't for every append. Freeing, packing and mounting slow
 down in a region with very many holes. If two files take turns at each block of a region of 1 GiB,
@@ -113,15 +115,17 @@ nothing else uses it. The numbers are those of the rules in NOTES.md.
 
 | Rule | Proved | Only tested |
 |-|-|-|
-| 1. Live blocks | A discard covers no block of any file, or of the bookkeeping. No block belongs to two of those, and a file writes only to its own blocks and to free ones. | That the right bytes go to those blocks, and read back. |
+| 1. Live blocks | A discard covers no block of any file, or of the bookkeeping. No block belongs to two of those, and a file writes only to free blocks and to its own last one. | That the right bytes go to those blocks, and read back. |
 | 2. Discards in flight | No block of a discard is handed out or written until the device has said that it's finished. A discard that fails stops the file system. A format or a mount first waits once for each discard that the device has left. | |
 | 3. Alignment | Only whole, aligned regions are discarded, of the size that the device gives. | |
 | 4. A trim | After one, or a full pack, the regions recorded as billed are exactly those with a block of a file or of the bookkeeping, and all the rest are recorded as released. A billed region only becomes released when its discard has finished. | That the device's bill agrees, which needs a format or a mount to read it rightly, and each block that's taken to be written. |
 | 5. Placement | No empty region is started while a partly used one has a free block, and none is billed while one that's billed, and isn't being discarded, has a free block. | That the fullest comes first, that a call syncs to reuse removed files' blocks or to let their regions empty, and when the catalog is moved. So nothing is proved of how low the bill is. |
 | 6. Breaks | No call but `between_matches`, `trim` and `pack` sends a discard, even by way of those three. The batches that are planned for a length of time fit in it, by the device's own estimate. | Working out how much of a break is left, so that its discards end in time, and which regions are kept back. |
-| 7. Power cuts | A sync leaves no append in memory. Saving a catalog writes only to free blocks and to the headers, and frees nothing until all of that has been flushed. | The rule itself, including that a saved file's blocks are kept until its removal is synced, and that a mount finds what was saved. |
+| 7. Power cuts | A sync leaves no append in memory. Saving a catalog writes only to free blocks and to the headers, and frees nothing until all of that has been flushed. Shortening a file that's marked as saved frees no block, and a last block that's marked as cut is never written. | The rule itself, including that those marks are right, that a saved file's blocks are kept until its removal is synced, and that a mount finds what was saved. |
 | 9. Packing changes no file | A break or a full pack that succeeds leaves every name and size as it was. Moving a file writes only to blocks that were free, and retires the old ones, which only a save frees. If the moves or their save fail, the file system stops. | That the right bytes are copied, in order, and that a mount finds the same files after a failure or a power cut. |
 | 11. What moves | No call but `between_matches` and `pack` runs the code that moves a file's blocks. The regions that are chosen for it never hold a header, or count more live blocks than the percentage allows. | That a break passes on its `pack_percent`, that only the chosen regions are emptied, that the emptiest go first and to the fullest, and how much is copied at a time. |
+| 14. Shortening | It succeeds just if the file system is running, and the file exists and has that many bytes. It never uses the device. The file then has that size, and the bytes that it keeps are in the same blocks, or unchanged in memory. No other file changes, and a refusal or the present size changes nothing. | That those bytes read back, and that a later append copies a cut block rightly. |
+| 15. What's cut off | Rule 4 holds for the blocks that a shortened file has left. | That it has none left past its new end. |
 | 8, 10, 12 and 13 | Nothing. | That packing pays, that a break packs what fits and ends in time, the bill after a full pack, and that there's always room. |
 
 It's also proved that the running totals of the catalog's size and of the buffered appends match the
@@ -133,9 +137,10 @@ It isn't proved that a call never panics, or that it ends. That there are enough
 write is checked at run time, and it's a panic if there aren't.
 
 tests/model.tests runs random calls, failures and power cuts against a plain model. It checks rules
-1 to 7, 10 and 11, each `full` and `usage()`, from the disk's own bytes and the requests that it
-gets. tests/packing.tests packs random layouts, and compares the bill with that of a twin that moves
-nothing. tests/purge.tests fails a full pack and a break at each request, at full size.
+1 to 7, 10, 11, 14 and 15, each `full` and `usage()`, from the disk's own bytes and the requests
+that it gets. tests/packing.tests packs random layouts, and compares the bill with that of a twin
+that moves nothing. tests/purge.tests fails a full pack and a break at each request, at full size,
+and tests/shorten.tests does that to the append and the sync that follow a cut.
 tests/harsh_disk.tests reads files back from a device that does the worst that its port allows, and
 slow/importer.sh releases programs that import the package. The gate doesn't run that one, so run
 `sh slow/importer.sh` after a change to a claim or a public call.
