@@ -109,32 +109,39 @@ down in a region with very many holes. If two files take turns at each block of 
 freeing or mounting takes about 3.5s for that region.
 
 ## What's proved, and what's tested
-The proofs are about which blocks and regions are used, and not about the bytes in them. They take
-the device at its word: that its discards finish in order, that it says how many are left, and that
-nothing else uses it. The numbers are those of the rules in NOTES.md.
+The proofs are about which blocks and regions are used, and not about the bytes on the disk. They
+take the device at its word: that its discards finish in order, that it says how many are left, and
+that nothing else uses it, not even a second FileSystem.
+
+The numbers are those of the rules in NOTES.md. Once a file has been synced, any blocks that it
+loses don't count as free until the next sync.
 
 | Rule | Proved | Only tested |
 |-|-|-|
 | 1. Live blocks | A discard covers no block of any file, or of the bookkeeping. No block belongs to two of those, and a file writes only to free blocks and to its own last one. | That the right bytes go to those blocks, and read back. |
-| 2. Discards in flight | No block of a discard is handed out or written until the device has said that it's finished. A discard that fails stops the file system. A format or a mount first waits once for each discard that the device has left. | |
+| 2. Discards in flight | No block of a discard is reused or written until the device has said that it's finished. A format or a mount first waits for each discard that was left in flight. | |
 | 3. Alignment | Only whole, aligned regions are discarded, of the size that the device gives. | |
-| 4. A trim | After one, or a full pack, the regions recorded as billed are exactly those with a block of a file or of the bookkeeping, and all the rest are recorded as released. A billed region only becomes released when its discard has finished. | That the device's bill agrees, which needs a format or a mount to read it rightly, and each block that's taken to be written. |
-| 5. Placement | No empty region is started while a partly used one has a free block, and none is billed while one that's billed, and isn't being discarded, has a free block. | That the fullest comes first, that a call syncs to reuse removed files' blocks or to let their regions empty, and when the catalog is moved. So nothing is proved of how low the bill is. |
-| 6. Breaks | No call but `between_matches`, `trim` and `pack` sends a discard, even by way of those three. The batches that are planned for a length of time fit in it, by the device's own estimate. | Working out how much of a break is left, so that its discards end in time, and which regions are kept back. |
-| 7. Power cuts | A sync leaves no append in memory. Saving a catalog writes only to free blocks and to the headers, and frees nothing until all of that has been flushed. Shortening a file that's marked as saved frees no block, and a last block that's marked as cut is never written. | The rule itself, including that those marks are right, that a saved file's blocks are kept until its removal is synced, and that a mount finds what was saved. |
-| 9. Packing changes no file | A break or a full pack that succeeds leaves every name and size as it was. Moving a file writes only to blocks that were free, and retires the old ones, which only a save frees. If the moves or their save fail, the file system stops. | That the right bytes are copied, in order, and that a mount finds the same files after a failure or a power cut. |
-| 11. What moves | No call but `between_matches` and `pack` runs the code that moves a file's blocks. The regions that are chosen for it never hold a header, or count more live blocks than the percentage allows. | That a break passes on its `pack_percent`, that only the chosen regions are emptied, that the emptiest go first and to the fullest, and how much is copied at a time. |
-| 14. Shortening | It succeeds just if the file system is running, and the file exists and has that many bytes. It never uses the device. The file then has that size, and the bytes that it keeps are in the same blocks, or unchanged in memory. No other file changes, and a refusal or the present size changes nothing. | That those bytes read back, and that a later append copies a cut block rightly. |
-| 15. What's cut off | Rule 4 holds for the blocks that a shortened file has left. | That it has none left past its new end. |
-| 8, 10, 12 and 13 | Nothing. | That packing pays, that a break packs what fits and ends in time, the bill after a full pack, and that there's always room. |
+| 4. A trim | After a trim or a full pack, the file system counts a region as billed if it has a block of a file or of the bookkeeping, and as released if it hasn't. It only counts a billed region as released once its discard has finished. | That the device's own bill agrees. |
+| 5. Placement | New blocks go to partly used regions first, then to empty ones that are still billed, and only then to released ones. Regions that are being discarded are passed over. | That the fullest comes first, that a call syncs to free blocks when that would save a region, and when the catalog is moved. So nothing is proved of how low the bill is. |
+| 6. Breaks | Only `between_matches`, `trim` and `pack` send discards. The discards that are planned for a length of time fit in it, by the device's own estimate. | Working out how much of a break is left, so that its discards end in time, and which regions are kept back. |
+| 7. Power cuts | A sync leaves no append in memory. Saving the catalog writes only to free blocks and to the headers, and frees nothing until those writes are flushed. Shortening a file that's known to have been synced frees no block. A block that's known to hold synced bytes past a cut isn't overwritten. | That a power cut loses nothing that was synced. That includes knowing which files and blocks those are, keeping a removed file's blocks until the next sync, and mounting what was saved. |
+| 9. Packing changes no file | A break or a full pack that succeeds leaves every name and size as it was. Moving a file writes only to free blocks, and its old ones aren't freed until a new catalog is saved. | That the right bytes are copied, in order, and that a mount finds the same files after a failure or a power cut. |
+| 11. What moves | Only `between_matches` and `pack` do any packing. They never choose to empty a region with a header, or one that's counted as fuller than the percentage that they're packing to. | That a break's percentage is `pack_percent`, that only the chosen regions are emptied, that the emptiest go first and to the fullest, and how much is copied at a time. |
+| 14. Shortening | It's refused if the file is missing or too short, or the file system has stopped, and otherwise it succeeds. It never uses the device. The file then has the new size, and the bytes that it keeps are in the same blocks, or unchanged in memory. No other file changes. A refusal changes nothing, and nor does shortening to the present size. | That those bytes read back, even after a later append, and which `Problem` a refusal gives. |
+| 15. What's cut off | Nothing beyond rule 4. | That a shortened file gives up every block past its new end, so that a trim can release them. |
+| 8, 10, 12 and 13. The rest of packing | Nothing. | That packing pays, that a break packs what fits and ends in time, the bill after a full pack, and that there's always room. |
 
 It's also proved that the running totals of the catalog's size and of the buffered appends match the
-files, until a failure stops the file system. The count of free blocks is only tested. So is that
-valid calls succeed: that a disk is only called full when it is, that a good one mounts, and that a
-break does send discards.
+files, until a failure stops the file system.
 
-It isn't proved that a call never panics, or that it ends. That there are enough free blocks for a
-write is checked at run time, and it's a panic if there aren't.
+These gaps apply to all the rules:
+- **Device failures.** It's proved that the file system stops once it notices that a discard, a move
+  or a save has failed. That it notices each failed request is only tested.
+- **Counts.** The counts of live and free blocks are only tested. Each write checks that it has
+  enough free blocks, and panics if it hasn't.
+- **Success.** Except for `shorten`, it's only tested that valid calls succeed: that a disk is only
+  called full when it is, that a good one mounts, and that a break does send discards.
+- **Panics and time.** It isn't proved that a call never panics, that it ends, or that it's quick.
 
 tests/model.tests runs random calls, failures and power cuts against a plain model. It checks rules
 1 to 7, 10, 11, 14 and 15, each `full` and `usage()`, from the disk's own bytes and the requests
