@@ -26,6 +26,9 @@ pub data Meter {
   discards: Int = 0,
   regions_discarded: Int = 0,
   writes: Int = 0,
+
+  // The reads that failed because they covered an unreadable block.
+  failed_reads: Int = 0,
 }
 
 // A region only stores its bytes up to the last one that was written. The rest read as zeros.
@@ -46,6 +49,7 @@ pub type SimDisk {
   queue: Deque<Discard> = Deque(),
   unflushed: Map<Int, List<Unflushed>> = Map(),
   requests_until_failure: Size? = none,
+  pub readonly unreadable_blocks: List<Int> = [],
 }
 
 pub fn SimDisk.new(shape: Geometry, timing: Timing = Timing {}) -> SimDisk {
@@ -74,8 +78,16 @@ pub fn SimDisk.advance(edit self, span: Duration) {
 // Lets this many more requests through, and fails the rest until `recover` or `cut_power`.
 pub fn SimDisk.fail_after(edit self, requests: Size) { @requests_until_failure = requests }
 
-// Ends a failure, with nothing lost.
+// Ends the failure that `fail_after` set, with nothing lost.
 pub fn SimDisk.recover(edit self) { @requests_until_failure = none }
+
+// Fails every read that covers this block, until it's next written. Such a read takes as long as a
+// good one.
+pub fn SimDisk.make_unreadable(edit self, block: Int) {
+  require 0 <= block < @shape.block_count()
+
+  @unreadable_blocks.push_unique(block)
+}
 
 // Cuts the power, and restores it. The seed decides which of the discards in flight take effect,
 // and which of the blocks that were written since the last flush are kept, lost or torn.
@@ -190,7 +202,13 @@ pub SimDisk is Device {
   fn read(edit self, first: Int, edit bytes: [u8]) fails DeviceError {
     parts = parts_of(@shape, first, bytes.size)
     @accept_request()
-    @serve(bytes.size / @shape.block_size)
+    blocks = bytes.size / @shape.block_size
+    @serve(blocks)
+    if @unreadable_blocks.any(block => first <= block < first + blocks) {
+      @meter.failed_reads += 1
+      fail DeviceError { reason: "a block can't be read" }
+    }
+
     for part in parts {
       read_stored(
         @regions[part.region].bytes,
@@ -207,8 +225,10 @@ pub SimDisk is Device {
     }
 
     @accept_request()
-    @serve(bytes.size / @shape.block_size)
+    blocks = bytes.size / @shape.block_size
+    @serve(blocks)
     @meter.writes += 1
+    @unreadable_blocks.retain(block => not (first <= block < first + blocks))
     for part in parts {
       edit stored = @regions[part.region].bytes
       if stored.is_empty() { @billed_count += 1 }

@@ -86,3 +86,16 @@ test "reads, writes and flushes take as long as the disk estimates"
   Device.flush()
   expect Device.now() == 420us and cost.flush == 100us
 }
+
+test "an unreadable block fails each read that covers it, until it's written" {
+  Device.write(0, [u8(1); 256])
+  Device.flush()
+  Device.make_unreadable(2)
+  Device.cut_power(0)
+  for block in [1, 3] { Device.write(block, [u8(2); 64]) }
+  var bytes = [u8(0); 128]
+  expect Device.read(each(1, 2), edit bytes) fails DeviceError { .. }
+  expect read_block(1) == [u8(2); 64] and read_block(3) == [u8(2); 64]
+  Device.write(1, [u8(3); 128])
+  expect read_block(2) == [u8(3); 64] and Device.meter.failed_reads == 1
+}
