@@ -5,18 +5,18 @@ import ../device { Device, DeviceError, Geometry }
 import ../sim_disk { SimDisk }
 import ../thinfs { FileSystem, Options }
 
-const shape = Geometry { block_size: 4096, region_blocks: 1024, region_count: 256 }
+pub const shape = Geometry { block_size: 4096, region_blocks: 1024, region_count: 256 }
 
 with Device = SimDisk.new(shape)
 
 // It has 1 MiB, and no two blocks of any replays are the same.
-fn replay(number: Int) -> List<u8> {
+pub fn replay(number: Int) -> List<u8> {
   var bytes = List.filled(1 << 20, u8(1 + number % 255))
   for block in 0..256 { bytes.store_le64(block * 4096, u64(number * 256 + block)) }
   bytes
 }
 
-fn with_400_replays() -> FileSystem {
+pub fn with_400_replays() -> FileSystem {
   var fs = FileSystem.format()
   for number in 0..400 {
     fs.create("{number}")
@@ -27,9 +27,9 @@ fn with_400_replays() -> FileSystem {
   fs
 }
 
-fn survives_purge(number: Int) -> Bool { number % 10 == 0 }
+pub fn survives_purge(number: Int) -> Bool { number % 10 == 0 }
 
-fn keep_only(edit fs: FileSystem, is_kept: fn(Int) -> Bool) {
+pub fn keep_only(edit fs: FileSystem, is_kept: fn(Int) -> Bool) {
   for number in 0..400 {
     if not is_kept(number) { fs.remove("{number}") }
   }
