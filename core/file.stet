@@ -378,6 +378,10 @@ pub fn File.move_out(edit self, edit volume: Volume, chunk: Int) -> Int {
   claim before Volume.write(_, first, written) { are_free(old volume, first, written.size) }
   claim never uses Volume.free
 
+  // A read that fails neither fails the move, nor has its bytes written anywhere.
+  claim if fails { Device.write failed _ or Device.wait_for_discard failed _ }
+  claim before Volume.write(_, _, _) { last Device.read returned _ }
+
   runs = @runs_by_region(volume.space.shape)
   @pieces.clear()
   var moved = 0

@@ -21,10 +21,15 @@ pub fn regions_of(blocks: [Int], shape: Geometry) -> Set<Int> {
   Set.of(blocks.map(block => block / shape.region_blocks))
 }
 
+// An unreadable block is given as zeros.
 pub fn image_of(disk: SimDisk) -> List<u8> {
   var same = copy disk, image = List.filled(disk.shape.block_count() * 64, u8(0))
   same.recover()
-  with Device = edit same { Device.read(0, edit image) }
+  with Device = edit same {
+    for block in disk.unreadable_blocks { Device.write(block, [u8(0); 64]) }
+    Device.read(0, edit image)
+  }
+
   image
 }
 

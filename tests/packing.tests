@@ -8,17 +8,24 @@ import ../sim_disk { SimDisk, Timing }
 import ../thinfs { FileSystem, Options, Problem }
 import ./on_disk { Synced }
 
-type Server { disk: SimDisk, fs: FileSystem, options: Options }
+type Server {
+  disk: SimDisk,
+  fs: FileSystem,
+  options: Options,
+
+  // The regions in which packing has met a read that failed.
+  unreadable: Set<Int> = Set(),
+}
 
 // Records files side by side, often until the disk is full, and removes or shortens some. The same
 // seed gives the same server, so that two calls can be compared.
-fn after_a_purge(seed: Int, pack_percent: thinfs.Percent) -> Server {
+fn after_a_purge(seed: Int, pack_percent: thinfs.Percent, per_region: Duration = 5ms) -> Server {
   var rng = random.new(seed)
   region_blocks = [2, 5, 16, 32][rng.below(4)]
   shape = Geometry { block_size: 64, region_blocks, region_count: rng.between(6, 40) }
   timing = Timing {
     per_request: [100us, 2ms][rng.below(2)],
-    discard: DiscardCost { setup: [0s, 20ms][rng.below(2)] },
+    discard: DiscardCost { setup: [0s, 20ms][rng.below(2)], per_region },
   }
 
   options = Options {
@@ -73,20 +80,33 @@ fn Server.files(self) -> Map<Text, List<u8>> {
 }
 
 // Checks each round of packing, from the disk before and after it.
-type RoundWatcher { before: Synced, image: List<u8>, percent: Int, most_bytes: Int }
+type RoundWatcher {
+  before: Synced,
+  image: List<u8>,
+  percent: Int,
+  most_bytes: Int,
+  unreadable: Set<Int>,
+  has_read_failed: Bool = false,
+}
 
 fn Server.watcher(self, percent: Int) -> RoundWatcher {
   most_bytes = max(@options.buffer_bytes, 64)
-  RoundWatcher { before: @synced(), image: on_disk.image_of(@disk), percent, most_bytes }
+  image = on_disk.image_of(@disk)
+  RoundWatcher { before: @synced(), image, percent, most_bytes, unreadable: @unreadable }
 }
 
 RoundWatcher is Device {
   forward geometry, discard_cost, io_cost, now, is_billed, flush
   forward discard, discards_in_flight, wait_for_discard
 
-  fn read(self, first: Int, edit bytes: [u8]) fails DeviceError {
-    expect bytes.size <= @most_bytes
-    Device.read(first, edit bytes)
+  fn read(edit self, first: Int, edit bytes: [u8]) fails DeviceError {
+    region = Device.geometry().region_of(first)
+    expect bytes.size <= @most_bytes and not @unreadable.has(region)
+    Device.read(first, edit bytes) catch e {
+      @unreadable.add(region)
+      @has_read_failed = true
+      fail e
+    }
   }
 
   fn write(edit self, first: Int, bytes: [u8]) fails DeviceError {
@@ -94,8 +114,9 @@ RoundWatcher is Device {
     @image[first * 64..][..bytes.size].copy_from(bytes)
     if first == 1 {
       after = on_disk.last_synced(@image)
-      expect_good_round(@before, after, Device.geometry(), @percent)
+      @expect_good_round(after, Device.geometry())
       @before = after
+      @has_read_failed = false
     }
   }
 }
@@ -106,20 +127,26 @@ fn count_by_region(blocks: [Int], shape: Geometry) -> List<Int> {
   counts
 }
 
-fn expect_good_round(before: Synced, after: Synced, shape: Geometry, percent: Int) {
-  (was_live, live) = (count_by_region(before.blocks, shape), count_by_region(after.blocks, shape))
-  had = count_by_region(before.fixed_blocks(), shape)
+fn RoundWatcher.expect_good_round(self, after: Synced, shape: Geometry) {
+  (was_live, live) = (count_by_region(@before.blocks, shape), count_by_region(after.blocks, shape))
+  had = count_by_region(@before.fixed_blocks(), shape)
   has = count_by_region(after.fixed_blocks(), shape)
   regions = List.filled_by(shape.region_count, region => region)
   sources = regions.filter(region => has[region] < had[region])
   others = regions.filter(region => was_live[region] > 0 and not sources.has(region))
   for source in sources {
-    expect live[source] == 0 and was_live[source] * 100 <= percent * shape.region_blocks
-    expect others.all(other => other == 0 or was_live[other] >= was_live[source])
+    expect live[source] == 0 or @unreadable.has(source)
+    expect was_live[source] * 100 <= @percent * shape.region_blocks
+    for emptier in others.filter(other => was_live[other] < was_live[source]) {
+      expect emptier == 0 or @unreadable.has(emptier)
+    }
   }
 
   for target in regions.filter(region => has[region] > had[region]) {
     expect was_live[target] > 0
+
+    // The room that was meant for blocks that stayed behind may be left free.
+    if @has_read_failed { continue }
     for fuller in others.filter(other => was_live[other] > was_live[target]) {
       expect was_live[fuller] + has[fuller] - had[fuller] == shape.region_blocks
     }
@@ -134,6 +161,7 @@ fn Server.take_break(edit self, gap: Duration) {
     with Device = edit watcher { @fs.between_matches(gap) }
   }
 
+  @unreadable = watcher.unreadable
   expect @disk.time <= deadline and @disk.meter.blocked == blocked_before
   @disk.advance(deadline - @disk.time)
   with Device = edit @disk { expect Device.discards_in_flight() == 0 }
@@ -144,12 +172,25 @@ fn Server.pack(edit self) {
   with Device = edit @disk {
     with Device = edit watcher { @fs.pack() }
   }
+
+  @unreadable = watcher.unreadable
 }
 
 // One more than the fewest regions that could hold the live blocks, with the bookkeeping twice.
 fn Server.most_regions(self) -> Int {
   saved = @synced()
   (saved.blocks.size + 2 + saved.catalog_blocks.size).ceil_div(@disk.shape.region_blocks) + 1
+}
+
+fn Server.expect_can_be_emptied(edit self) {
+  with Device = edit @disk {
+    for name in @fs.names() {
+      @fs.remove(name)
+      @fs.trim()
+    }
+  }
+
+  expect @disk.billed_regions() == [0]
 }
 
 test "a full pack pays, comes within a region of the fewest, and leaves room to remove files" (
@@ -165,14 +206,7 @@ test "a full pack pays, comes within a region of the fewest, and leaves room to 
   before = packed.disk.meter
   packed.pack()
   expect packed.disk.meter == before
-  with Device = edit packed.disk {
-    for name in packed.fs.names() {
-      packed.fs.remove(name)
-      packed.fs.trim()
-    }
-  }
-
-  expect packed.disk.billed_regions() == [0]
+  packed.expect_can_be_emptied()
 }
 
 test "a break that packs ends in time, and pays" (seed: u32) {
@@ -194,4 +228,66 @@ test "a long break at 100% packs as tightly as a full pack has to" (seed: u32) {
   server.fs = with Device = edit server.disk { FileSystem.mount(server.options) }
   server.take_break(1h)
   expect server.disk.billed_count <= server.most_regions()
+}
+
+// Makes a few of the files' blocks unreadable, or many, or all.
+fn Server.spoil_blocks(edit self, edit rng: Rng) {
+  share = [0.02, 0.1, 0.3, 1.0][rng.below(4)]
+  for block in @synced().fixed_blocks()[2..] {
+    if rng.chance(share) { @disk.make_unreadable(block) }
+  }
+}
+
+// Each block of each file that a mount would find, or none if it can't be read.
+fn Server.blocks_of_files(self) -> Map<Text, List<List<u8>?>> {
+  var same = copy @disk
+  with Device = edit same {
+    fs = FileSystem.mount()
+    Map.of(fs.names(), name => {
+      size = fs.size_of(name) else panic("the file was just listed")
+      (name, List.filled_by(size.ceil_div(64), block => read_block(fs, name, block)))
+    })
+  }
+}
+
+fn read_block(fs: FileSystem, name: Str, block: Int) -> List<u8>? {
+  fs.read(name, block * 64, 64) catch DeviceError(_) { return none }
+}
+
+test "whichever blocks are unreadable, packing loses no others, and empties the other regions" (
+  seed: u32,
+) {
+  var rng = random.new(Int(seed) + 1), server = after_a_purge(seed, 100)
+  server.spoil_blocks(edit rng)
+  blocks = server.blocks_of_files()
+  if rng.chance(0.5) { server.take_break(rng.below(200) * 1ms) }
+  server.pack()
+  expect server.blocks_of_files() == blocks
+  expect server.disk.billed_count <= server.most_regions() + server.unreadable.size
+
+  before = server.disk.meter
+  server.pack()
+  expect server.disk.meter == before
+  server.expect_can_be_emptied()
+}
+
+fn moved_in_break(seed: Int, gap: Duration) -> Int {
+  var server = after_a_purge(seed, 100, per_region: 0s)
+  with Device = edit server.disk { server.fs.between_matches(gap) }
+  server.moved_blocks()
+}
+
+// A region adds nothing to a discard's time here, so one that stays behind leaves none to spare.
+test "a break that only just fits still ends in time, whichever blocks are unreadable" (seed: u32) {
+  var rng = random.new(Int(seed) + 1)
+  var too_short = 0s, gap = rng.below(200_000) * 1us
+  moved = moved_in_break(seed, gap)
+  while moved > 0 and gap - too_short > 50us {
+    tried = (too_short + gap) / 2
+    if moved_in_break(seed, tried) < moved { too_short = tried } else { gap = tried }
+  }
+
+  var server = after_a_purge(seed, 100, per_region: 0s)
+  server.spoil_blocks(edit rng)
+  server.take_break(gap)
 }
