@@ -16,18 +16,21 @@ None.
 8. Packing always pays. When a call that moved files' blocks has succeeded and its discards have
    ended, I'm billed for fewer regions than if it had moved none. On a device that's slower than its
    estimates, a break sends only the discards that still fit, and its packing may pay only at a
-   later break.
+   later break. Packing needn't pay in a call in which one of its reads fails.
 9. Packing never changes a file's name, size or bytes, even if the power is cut or the device fails
    partway.
 10. All that a break does after its first sync ends within its gap, on a device whose estimates are
-    right.
+    right, and whose failed reads take no longer than good ones.
 11. Only a break or a full pack moves a file's blocks.
 12. After a full pack, I'm billed for at most one region more than the fewest that could hold the
-    live blocks, with the bookkeeping counted twice.
+    live blocks, with the bookkeeping counted twice. Each region that's counted as unreadable may add
+    one more.
 13. Packing never fails for lack of room, and files can always be removed afterward.
 14. A file that's just been shortened has exactly the bytes that it had before the new end, and no
     other file has changed.
 15. After a trim, I'm not billed for a region that holds only bytes that were cut off.
+16. A block that packing can't read never stops the file system, and never turns into wrong bytes.
+    It stays where it is, and the break or full pack goes on with the other regions.
 
 ## Other rules that a user would notice
 - A saved file that's removed stays live until the next sync. That goes for all its blocks, even
@@ -51,7 +54,11 @@ None.
 - Regions are only emptied if the other used ones have room for their files' blocks and for a new
   catalog. Moving a file can split it into more extents, so the catalog may grow.
 - Packing holds no more moved bytes at once than `buffer_bytes`, or one block if that's more.
-- Any device failure while packing stops the file system, even that of a read.
+- A failed write, flush or discard while packing stops the file system.
+- Once a read has failed in a region, packing reads no more of it, so good blocks stay there too.
+  New and moved blocks can still go to that region.
+- The room that was meant for blocks that stay behind isn't used until that round of packing has
+  been saved, so that round's other blocks may go to emptier regions.
 - A break packs as much as fits in its gap, with the save and the discards that follow. Regions
   that are already empty have first call on the time. It moves nothing while a discard is in
   flight, and no file's blocks if that would only add to the regions that are kept back.

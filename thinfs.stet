@@ -71,7 +71,7 @@ pub data Options {
   pack_percent: Percent = 50,
 }
 
-// Every region is counted once, and all but the released ones are billed.
+// Every region is in one of the first four counts, and all but the released ones are billed.
 pub data Usage {
   // These hold live data or bookkeeping.
   used_regions: Int,
@@ -86,6 +86,10 @@ pub data Usage {
 
   // The files' blocks that packing has moved, since the format or the mount.
   moved_blocks: Int,
+
+  // How many of the used regions have a block that packing couldn't read. Each is counted, and
+  // isn't packed, until it has emptied or the disk is mounted again.
+  unreadable_regions: Int = 0,
 }
 
 // A copy would hand out the same blocks a second time, so there can't be one.
@@ -414,7 +418,8 @@ fn FileSystem.pack_catalog(edit self) {
   if @books.is_worth_moving(@volume.space) { @save() }
 }
 
-// Moves every file's blocks out of these regions, and then saves, which frees the old ones.
+// Moves every file's blocks out of these regions, and then saves, which frees the old ones. A
+// region in which a read fails is marked as unreadable, and keeps the blocks that it still has.
 fn FileSystem.empty_regions(edit self, regions: [Int]) {
   proved require @failure is none and not @has_changed
   claim if succeeds { not @has_changed }
@@ -426,8 +431,8 @@ fn FileSystem.empty_regions(edit self, regions: [Int]) {
   @has_changed = true
   @volume.set_emptying(regions, true)
   for name in @files_to_move() { @move_out(name) }
-  @volume.set_emptying(regions, false)
   @save()
+  @volume.set_emptying(regions, false)
 }
 
 fn FileSystem.files_to_move(self) -> List<Text> {
@@ -614,6 +619,7 @@ pub fn FileSystem.trim(edit self) fails DeviceError uses Device {
 
 // Syncs, packs regions however full they are, and trims. The device then bills for at most one
 // region more than the fewest that could hold the live blocks, with the bookkeeping counted twice.
+// Each region that `usage` counts as unreadable may add one more.
 pub fn FileSystem.pack(edit self) fails DeviceError uses Device {
   claim if succeeds {
     every name: Text { have_same_size(@files, old @files, name) }
@@ -650,6 +656,7 @@ pub fn FileSystem.usage(self) -> Usage uses Device {
       - discarding_regions,
     live_blocks: space.live_blocks,
     moved_blocks: @moved_blocks,
+    unreadable_regions: space.unreadable.size,
   }
 }
 

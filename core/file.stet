@@ -364,6 +364,7 @@ pub fn File.has_blocks_to_move(self, space: Space) -> Bool {
 
 // Copies its blocks out of the regions that are being emptied, at most `chunk` at a time, and
 // returns their number. The old ones are retired, since the saved catalog still points to them.
+// Once a read has failed in a region, the blocks that are left there stay.
 pub fn File.move_out(edit self, edit volume: Volume, chunk: Int) -> Int {
   proved require @is_held_in(volume)
   claim @stored == old @stored and @buffer == old @buffer
@@ -395,9 +396,7 @@ pub fn File.move_out(edit self, edit volume: Volume, chunk: Int) -> Int {
     invariant has_freed_nothing(volume, old volume)
 
     if volume.space.should_move(run.first) {
-      @add_copy(edit volume, run, chunk)
-      volume.retire(run)
-      moved += run.size()
+      moved += @move_run(edit volume, run, chunk)
     } else {
       @add_extent(run)
     }
@@ -406,12 +405,44 @@ pub fn File.move_out(edit self, edit volume: Volume, chunk: Int) -> Int {
   moved
 }
 
-// Adds new blocks to the file, with the same bytes as this run's.
-fn File.add_copy(edit self, edit volume: Volume, run: Extent, chunk: Int) {
+// Adds copies of a run's first blocks to the file, and then any that have to stay where they are.
+// It returns the number that were copied.
+fn File.move_run(edit self, edit volume: Volume, run: Extent, chunk: Int) -> Int {
+  proved require volume.space.holds(run)
+  claim before Volume.write(_, at, written) { are_free(old volume, at, written.size) }
+  claim if succeeds {
+    every block: Int {
+      @times_has(block) - (old self).times_has(block) - Int(run.has(block))
+        == volume.space.held(block) - (old volume).space.held(block)
+    }
+  }
+
+  claim if succeeds { has_freed_nothing(volume, old volume) }
+  claim volume.space.shape == old volume.space.shape
+
+  copied = @add_copy(edit volume, run, chunk)
+  left = Extent { first: run.first + copied, end: run.end }
+  if copied > 0 { volume.retire(Extent { first: run.first, end: left.first }) }
+  if left.size() > 0 {
+    @add_extent(left)
+    volume.leave_behind(left)
+  }
+
+  copied
+}
+
+// Adds new blocks to the file, with the same bytes as this run's, and returns their number. It
+// stops short if a read fails, or has already failed in that region.
+fn File.add_copy(edit self, edit volume: Volume, run: Extent, chunk: Int) -> Int {
+  require chunk > 0, run.first < run.end
+  claim if succeeds { 0 <= result <= run.end - run.first }
+  claim before Volume.write(_, _, _) { last Device.read returned _ }
   claim before Volume.write(_, at, written) { are_free(old volume, at, written.size) }
   claim if succeeds { @has_kept_up(old self, volume, old volume) }
   claim if succeeds { has_freed_nothing(volume, old volume) }
   claim volume.space.shape == old volume.space.shape
+
+  if volume.space.unreadable.has(volume.space.shape.region_of(run.first)) { return 0 }
 
   var first = run.first
   while first < run.end {
@@ -419,10 +450,12 @@ fn File.add_copy(edit self, edit volume: Volume, run: Extent, chunk: Int) {
 
     blocks = min(chunk, run.end - first)
     var bytes = List.filled(blocks * volume.space.shape.block_size, u8(0))
-    Device.read(first, edit bytes)
+    Device.read(first, edit bytes) catch _ { break }
     @add_blocks(edit volume, bytes)
     first += blocks
   }
+
+  first - run.first
 }
 
 fn File.add_extent(edit self, extent: Extent) {

@@ -3,6 +3,9 @@
 // Their files' blocks and the new catalog all have to fit in the other used regions. So a round
 // never runs out of room or starts a region, and leaves one fewer in use for each source. The
 // catalog grows by fewer blocks than were moved, so the sources leave room for the next one.
+//
+// A source in which a read fails stays in use. If that splits a run, the catalog may need a block
+// more than was planned. The source has room for that, and the write that was skipped leaves time.
 
 import ../device { IoCost }
 import ./bookkeeping { Bookkeeping }
@@ -37,10 +40,11 @@ type Survey {
   catalog_size: Int,
 }
 
-// Whether this region has neither header, and is at most `percent` full.
+// Whether this region has neither header, hasn't failed a read, and is at most `percent` full.
 pub spec fn may_empty(space: Space, index: Int, percent: Int) -> Bool {
   0 <= index < space.regions.size
     and space.regions[index].blocks.whole.first >= 2
+    and not space.unreadable.has(index)
     and 100 * space.regions[index].blocks.live <= percent * space.shape.region_blocks
 }
 
@@ -87,6 +91,7 @@ fn find_candidates(
   var candidates = List<Int>(), room = space.room_in_used_regions()
   for region in reverse fullest_first {
     if region.index * size < bookkeeping.header_blocks.end { continue }
+    if space.unreadable.has(region.index) { continue }
 
     // Its own room is lost, and its files' blocks take as much of the others'.
     room -= size - region.catalog_blocks

@@ -12,8 +12,9 @@ pub type Region {
   pub readonly state: State,
   pub readonly blocks: Blocks,
 
-  // How many of its live blocks are retired.
+  // How many of its live blocks are retired, and how many of those only because of `set_aside`.
   retired: Int = 0,
+  set_aside: Int = 0,
 
   // Whether packing is moving its files' blocks out.
   is_emptying: Bool = false,
@@ -31,7 +32,7 @@ fn Region.rank(self) -> u32 {
     :billed if @blocks.is_full() => 0
     :billed if @blocks.is_empty() => 2
     :billed if @is_emptying => 3
-    :billed => 3 + u32(@blocks.live - @retired)
+    :billed => 4 + u32(@blocks.live - @retired + @set_aside)
   }
 }
 
@@ -87,6 +88,9 @@ pub type Space {
   pub readonly live_blocks: Int = 0,
   pub readonly used_regions: Int = 0,
 
+  // The regions in which packing has failed to read a block, and that haven't emptied since.
+  pub readonly unreadable: Set<Int> = Set(),
+
   // The free blocks of the regions that are draining, because their live blocks are all retired.
   draining_room: Int = 0,
 
@@ -113,7 +117,7 @@ pub type Space {
   claim every method except [allocate, occupy, free, free_retired] {
     every block: Int { @is_live(block) == (old self).is_live(block) }
   }
-  claim every method except [retire, free_retired] { @retired == old @retired }
+  claim every method except [retire, set_aside, free_retired] { @retired == old @retired }
   // Only a discard holds a region back, and only its end releases one.
   claim every method except [finish_discard] {
     every index: Int {
@@ -335,6 +339,21 @@ pub fn Space.retire(edit self, extent: Extent) {
   @retired.push(extent)
 }
 
+// Retires blocks, but has their regions go on ranking as if they were staying.
+pub fn Space.set_aside(edit self, extent: Extent) {
+  proved require @holds(extent)
+  claim every block: Int {
+    @held(block) == (old self).held(block) - Int(extent.has(block))
+  }
+
+  for index in @shape.region_of(extent.first)..=@shape.region_of(extent.end - 1) {
+    edit region = @regions[index]
+    region.set_aside += extent.overlap(region.blocks.whole).size()
+  }
+
+  @retire(extent)
+}
+
 pub fn Space.free_retired(edit self) {
   claim @retired.is_empty()
   claim every block: Int { @held(block) == (old self).held(block) }
@@ -355,12 +374,13 @@ fn Space.count_retired(edit self, extent: Extent, sign: Int) {
     edit region = @regions[index]
     @draining_room -= room_if_draining(@shape, region.blocks.live, region.retired)
     region.retired += sign * extent.overlap(region.blocks.whole).size()
+    if region.retired == 0 { region.set_aside = 0 }
     @draining_room += room_if_draining(@shape, region.blocks.live, region.retired)
     @finder.update(index, region)
   }
 }
 
-// While regions are being emptied, they rank as if none of their blocks were staying.
+// While regions are being emptied, they rank below the other partly used ones.
 pub fn Space.set_emptying(edit self, regions: [Int], is_emptying: Bool) {
   for index in regions {
     @regions[index].is_emptying = is_emptying
@@ -369,6 +389,8 @@ pub fn Space.set_emptying(edit self, regions: [Int], is_emptying: Bool) {
 }
 
 pub fn Space.should_move(self, block: Int) -> Bool { @regions[@shape.region_of(block)].is_emptying }
+
+pub fn Space.mark_unreadable(edit self, index: Int) { @unreadable.add(index) }
 
 // Keeps an idle region from being used, until `finish_discard`.
 pub fn Space.start_discard(edit self, index: Int) {
@@ -409,6 +431,7 @@ fn Space.count_live(edit self, index: Int, added: Int) {
   @live_blocks += added
   @used_regions += Int(live > 0) - Int(live - added > 0)
   @used_at_peak = max(@used_at_peak, @used_regions)
+  if live == 0 { @unreadable.swap_remove(index) }
 }
 
 fn room_if_draining(shape: Geometry, live: Int, retired: Int) -> Int {

@@ -25,10 +25,12 @@ pub type Volume {
       or any Device.discards_in_flight() returned queued { queued <= @in_flight.size }
   }
   claim every method { @space.shape == old @space.shape }
-  claim every method except [allocate, occupy, free, retire] {
+  claim every method except [allocate, leave_behind, occupy, free, retire] {
     every block: Int { @space.held(block) == (old self).space.held(block) }
   }
-  claim every method except [retire, free_retired] { @space.retired == old @space.retired }
+  claim every method except [retire, leave_behind, free_retired] {
+    @space.retired == old @space.retired
+  }
 
 pub spec fn Volume.is_in_flight(self, index: Int) -> Bool { is_listed(@in_flight.items(), index) }
 
@@ -103,6 +105,30 @@ pub fn Volume.allocate(edit self, blocks: Int) -> List<Extent> {
   }
 
   runs
+}
+
+// Gives up on moving a run of blocks, since its region has one that can't be read.
+//
+// The room that it would have taken is set aside until the next save, so that the other runs and
+// the catalog still go where they were rehearsed. Anywhere else they might be split into more
+// pieces than there's time to write, or room to list.
+pub fn Volume.leave_behind(edit self, run: Extent) {
+  claim if succeeds {
+    every block: Int {
+      @space.held(block) == (old self).space.held(block)
+        and (@space.is_live(block) or not (old self).space.is_live(block))
+    }
+  }
+
+  @space.mark_unreadable(@space.shape.region_of(run.first))
+  unused = @allocate(run.size())
+  for at, extent in unused {
+    invariant every block: Int {
+      @space.held(block) == (old self).space.held(block) + times_in(unused[at..], block)
+    }
+
+    @space.set_aside(extent)
+  }
 }
 
 // These pass a change on to the space. It isn't lent out, or a caller could end a discard early.

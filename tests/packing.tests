@@ -264,6 +264,8 @@ test "whichever blocks are unreadable, packing loses no others, and empties the 
   server.pack()
   expect server.blocks_of_files() == blocks
   expect server.disk.billed_count <= server.most_regions() + server.unreadable.size
+  usage = with Device = edit server.disk { server.fs.usage() }
+  expect usage.unreadable_regions == server.unreadable.size
 
   before = server.disk.meter
   server.pack()

@@ -34,7 +34,7 @@ test "a break or a full pack goes on past an unreadable block, and so does recor
   Device.make_unreadable(bad_block)
   if each(true, false) { fs.between_matches(20s) } else { fs.pack() }
   Device.advance(20s)
-  expect Device.billed_count <= 13
+  expect Device.billed_count <= 13 and fs.usage().unreadable_regions == 1
 
   fs.between_matches(20s)
   expect Device.meter.failed_reads == 1
@@ -60,7 +60,7 @@ test "once the damaged replay is removed, a full pack is as tight as ever" {
 
   fs = FileSystem.mount()
   fs.pack()
-  expect Device.billed_count <= 11
+  expect Device.billed_count <= 11 and fs.usage().unreadable_regions == 0
 }
 
 test "a break that meets an unreadable block, and fails at any request, loses nothing more" {
