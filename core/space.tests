@@ -128,3 +128,20 @@ test "it agrees with the plain version" (steps: List<Step>) {
     expect space.used_regions == [0, 1, 2, 3, 4].count(index => plain.live_in(index) > 0)
   }
 }
+
+test "blocks that are set aside still draw new ones to their region, until they're freed" {
+  var space = Space.new(shape, _ => false)
+  expect space.occupy(extent(0, 2)) and space.occupy(extent(4, 7))
+  space.set_aside(extent(5, 7))
+  expect space.allocate(1) == extent(7, 8)
+  space.free_retired()
+  expect space.live_blocks == 4 and space.allocate(1) == extent(2, 3)
+}
+
+test "a region that's being emptied comes after one that has only retired blocks" {
+  var space = Space.new(shape, _ => false)
+  expect space.occupy(extent(0, 3)) and space.occupy(extent(4, 5))
+  space.retire(extent(4, 5))
+  space.set_emptying([0], true)
+  expect space.allocate(9) == extent(5, 8) and space.allocate(9) == extent(3, 4)
+}

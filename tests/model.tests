@@ -236,7 +236,12 @@ test "it agrees with a Map, and keeps the rules" (seed: u32) {
   for _ in 0..150 {
     if rng.chance(0.05) { disk.fail_after(rng.below(12)) }
     step = random_step(edit rng, model.files)
-    take_step(edit fs, edit model, edit disk, step) catch DeviceError(_) {
+
+    // Only packing meets bad blocks, so that every file can still be compared with the model's.
+    bad_count = if step is :between_matches(_) | :pack { [0, 3, 30][rng.below(3)] } else { 0 }
+    model.watcher.bad_blocks = List.filled_by(bad_count, _ => rng.below(disk.shape.block_count()))
+    take_step(edit fs, edit model, edit disk, step) catch DeviceError(failure) {
+      expect failure.reason == "a simulated failure"
       expect_stopped(edit fs, disk)
       fs = restart(edit disk, edit rng, options)
       files = files_in(fs, disk)

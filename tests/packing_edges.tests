@@ -1,13 +1,14 @@
 // Tries each of packing's limits from both sides, on a disk whose regions have eight blocks.
 
 import ../core/helpers { sample }
-import ../device { Device, DeviceError, Geometry, IoCost, TransferCost }
-import ../sim_disk { SimDisk }
+import ../device { Device, DeviceError, DiscardCost, Geometry, IoCost, TransferCost }
+import ../sim_disk { SimDisk, Timing }
 import ../thinfs { FileSystem, Options, Problem }
 
 const block_size = 1024
+const shape = Geometry { block_size, region_blocks: 8, region_count: 32 }
 
-with Device = SimDisk.new(Geometry { block_size, region_blocks: 8, region_count: 32 })
+with Device = SimDisk.new(shape)
 
 // Leaves this many blocks of the file "kept" in regions 1, 2 and so on, and mounts the disk. Region
 // 0 has the headers and the catalog, and five free blocks.
@@ -134,4 +135,54 @@ test "a disk that's nearly full is packed, and can then be filled and emptied ag
   fs.remove("kept")
   fs.pack()
   expect Device.billed_regions() == [0]
+}
+
+test "a run is moved as far as its unreadable block, and is only tried again after a mount" {
+  options = Options { buffer_bytes: block_size }
+  var fs = with_live_blocks([4, 6, 6], options)
+  (bytes, bad) = (fs.read("kept"), each(0..4))
+  Device.make_unreadable(8 + bad)
+  for _ in 0..2 { fs.between_matches(1s) }
+  expect fs.usage().moved_blocks == bad and fs.usage().unreadable_regions == 1
+  expect Device.meter.failed_reads == 1
+
+  fs = FileSystem.mount(options)
+  expect fs.usage().unreadable_regions == 0
+  fs.between_matches(1s)
+  expect fs.usage().unreadable_regions == 1 and Device.meter.failed_reads == 2
+  expect fs.read("kept", 0, bad * block_size) == bytes[..bad * block_size]
+  expect fs.read("kept", bad * block_size, 1) fails DeviceError { .. }
+  expect fs.read("kept", (bad + 1) * block_size) == bytes[(bad + 1) * block_size..]
+}
+
+test "an unreadable region is counted until it has emptied, and can then be used and packed" {
+  var fs = with_live_blocks([2], Options { buffer_bytes: 0 })
+  Device.make_unreadable(8)
+  fs.pack()
+  for (blocks, counted) in [(1, 1), (0, 0)] {
+    fs.shorten("kept", blocks * block_size)
+    fs.pack()
+    expect fs.usage().unreadable_regions == counted and Device.billed_count == 1 + counted
+  }
+
+  fs.create("gone")
+  fs.append("gone", sample(5 * block_size))
+  fs.append("kept", sample(2 * block_size))
+  fs.remove("gone")
+  expect Device.billed_regions() == [0, 1]
+  fs.pack()
+  expect Device.billed_regions() == [0] and fs.read("kept") == sample(2 * block_size)
+}
+
+// Each run fills one hole exactly. If the first one's hole went to the second, they'd all be split.
+test "a run that stays behind doesn't make the later ones take longer"
+    with Device =
+      SimDisk.new(shape, Timing { discard: DiscardCost { setup: 0s, per_region: 0s } }) {
+  var fs = with_live_blocks([1, 2, 2, 2, 2, 2, 7, 7, 6, 6, 6, 6, 6])
+  Device.make_unreadable(8)
+
+  // The save takes 612us, the first run 208us, and each other run 216us.
+  deadline = Device.now() + 1900us
+  fs.between_matches(1900us)
+  expect Device.now() <= deadline and Device.meter.regions_discarded == 5
 }

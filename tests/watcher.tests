@@ -1,12 +1,13 @@
 // Stands between the file system and the disk, and checks where each new block goes. It works out
 // which blocks are live from the requests alone.
 
-import ../device { Device, DeviceError, Extent }
+import ../device { Device, DeviceError, Extent, Geometry }
 import ../sim_disk { SimDisk }
 import ../thinfs { FileSystem, Usage }
 import ./on_disk
 
 pub type Watcher {
+  shape: Geometry,
   image: List<u8>,
   live: Set<Int> = Set(),
   saved_blocks: Set<Int> = Set(),
@@ -18,11 +19,16 @@ pub type Watcher {
   // How often the catalog has been saved since a file was last changed.
   pub saves_since_change: Int = 0,
   pub readonly moved_blocks: Int = 0,
+
+  // Once a break or a full pack has synced, each read of these blocks fails. Their regions are then
+  // counted until they have emptied.
+  pub bad_blocks: List<Int> = [],
+  unreadable_regions: Set<Int> = Set(),
 }
 
 // For a disk that has just been formatted or mounted.
 pub fn Watcher.new(disk: SimDisk) -> Watcher {
-  var watcher = Watcher { image: on_disk.image_of(disk) }
+  var watcher = Watcher { shape: disk.shape, image: on_disk.image_of(disk) }
   watcher.note_sync()
   watcher
 }
@@ -37,7 +43,7 @@ fn Watcher.note_sync(edit self) {
   }
 
   @saved_blocks = Set.of(synced.blocks)
-  @live = @saved_blocks
+  @keep_live(@saved_blocks)
   @saved_files = Set.of(synced.file_sizes.keys())
   @saves_since_change += 1
 }
@@ -54,7 +60,13 @@ pub fn Watcher.note_cut(edit self, name: Str, size: Size, fs: FileSystem, disk: 
   if @saved_files.has(name) { return }
 
   cut = blocks_read(name, none, fs, disk).difference(blocks_read(name, size, fs, disk))
-  @live = @live.difference(cut)
+  @keep_live(@live.difference(cut))
+}
+
+fn Watcher.keep_live(edit self, blocks: Set<Int>) {
+  @live = blocks
+  used = on_disk.regions_of(blocks.keys(), @shape)
+  @unreadable_regions = @unreadable_regions.intersection(used)
 }
 
 // The blocks that hold a file's first `count` bytes, or all of them.
@@ -91,6 +103,7 @@ pub fn Watcher.usage(self, disk: SimDisk) -> Usage {
     released_regions: disk.shape.region_count - disk.billed_count,
     live_blocks: @live.size,
     moved_blocks: @moved_blocks,
+    unreadable_regions: @unreadable_regions.size,
   }
 }
 
@@ -110,8 +123,19 @@ fn Watcher.check_placement(self, block: Int) {
 }
 
 pub Watcher is Device {
-  forward geometry, discard_cost, io_cost, now, is_billed, read, flush
+  forward geometry, discard_cost, io_cost, now, is_billed, flush
   forward discards_in_flight, wait_for_discard
+
+  fn read(edit self, first: Int, edit bytes: [u8]) fails DeviceError {
+    Device.read(first, edit bytes)
+    is_packing = @saves_since_change > 0
+    if is_packing and @bad_blocks.any(block => first <= block < first + bytes.size / 64) {
+      expect not @unreadable_regions.has(@shape.region_of(first))
+      @unreadable_regions.add(@shape.region_of(first))
+      bytes.fill(0)
+      fail DeviceError { reason: "a bad block" }
+    }
+  }
 
   fn write(edit self, first: Int, bytes: [u8]) fails DeviceError {
     for block in first..first + bytes.size / 64 {
