@@ -95,3 +95,22 @@ test "a break that meets an unreadable block, and fails at any request, loses no
   // At least 27 replays were read and written.
   expect requests > 54
 }
+
+test "an append to a block that packing can't read is refused, and stops nothing" {
+  set_time_limit(120s)
+  var fs = after_the_purge()
+  Device.make_unreadable(bad_block)
+  fs.pack()
+  fs.shorten("200", bad_offset + 10)
+  expect fs.append("200", "more") fails DeviceError { .. }
+  fs.sync()
+  expect fs.size_of("200") == bad_offset + 10
+  expect fs.read("200") fails DeviceError { .. }
+
+  // With that block cut off, the replay can go on.
+  fs.shorten("200", bad_offset - each(0, 10))
+  kept = fs.read("200")
+  fs.append("200", "more")
+  fs.sync()
+  expect FileSystem.mount().read("200") == kept + "more".bytes
+}
