@@ -293,3 +293,33 @@ test "a break that only just fits still ends in time, whichever blocks are unrea
   server.spoil_blocks(edit rng)
   server.take_break(gap)
 }
+
+test "no change to any file is stopped by the blocks in a region that packing couldn't read" (
+  seed: u32,
+) {
+  var rng = random.new(Int(seed) + 1), server = after_a_purge(seed, 100)
+  server.spoil_blocks(edit rng)
+  server.pack()
+  shape = server.disk.shape
+  unmet = server.disk.unreadable_blocks.filter(block => {
+    not server.unreadable.has(shape.region_of(block))
+  })
+
+  with Device = edit server.disk {
+    for block in unmet { Device.write(block, [u8(0); 64]) }
+    for name in server.fs.names() {
+      var size = server.fs.size_of(name) else panic("the file was just listed")
+      if rng.chance(0.5) { size = rng.below(size + 1) }
+      server.fs.shorten(name, size)
+      if size % 64 != 0 and read_block(server.fs, name, size / 64) is none {
+        expect server.fs.append(name, "more") fails DeviceError { .. }
+        expect server.fs.size_of(name) == size
+      } else {
+        server.fs.append(name, "more") catch Problem.full { continue }
+        expect server.fs.read(name, size) == "more".bytes
+      }
+    }
+
+    server.fs.sync()
+  }
+}
