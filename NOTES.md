@@ -1,7 +1,10 @@
 # Notes
 
 ## Open questions about the spec
-None.
+- Should an append be refused for an unreadable block that packing hasn't met? If a file ends partway
+  through one, and its region isn't counted as unreadable, writing out an append to it still stops
+  the file system. Refusing it in time would take a read in every append that starts a buffer, even
+  on a good disk, and the owner only asked about the blocks that packing can't read.
 
 ## Rules that must always hold
 1. A discard never covers a live block: I read back what I wrote, until I remove the file or cut
@@ -57,6 +60,8 @@ None.
 - A failed write, flush or discard while packing stops the file system.
 - Once a read has failed in a region, packing reads no more of it, so good blocks stay there too.
   New and moved blocks can still go to that region.
+- An append to a file that ends partway through a block in such a region first reads that block. If
+  it can't, the append fails with the device's error, and nothing changes or stops.
 - The room that was meant for blocks that stay behind isn't used until that round of packing has
   been saved, so that round's other blocks may go to emptier regions.
 - A break packs as much as fits in its gap, with the save and the discards that follow. Regions

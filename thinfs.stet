@@ -218,11 +218,15 @@ pub fn FileSystem.create(edit self, name: Str) fails Problem | DeviceError uses 
   @has_changed = true
 }
 
-// Adds all of the bytes to the end of a file, or else none of them.
+// Adds all of the bytes to the end of a file, or else none of them. If the file ends partway
+// through a block that packing couldn't read, it fails with the device's error, but the file system
+// doesn't stop.
 pub fn FileSystem.append(edit self, name: Str, bytes: [u8]) fails Problem | DeviceError
     uses Device {
   @check_running()
   found = @files.get(name) else fail Problem.missing(name)
+  if found.buffer.is_empty() and not bytes.is_empty() { found.check_last_block(@volume.space) }
+
   blocks = found.blocks_to_add(bytes.size, @volume.space.shape.block_size)
   replacements = found.blocks_to_replace(bytes.size)
   if blocks + replacements > 0 { @make_room(blocks, 0, replacements) }

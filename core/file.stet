@@ -232,6 +232,18 @@ pub spec fn File.owed(self, block_size: BlockSize) -> Int {
   (@stored + @buffer.size).ceil_div(block_size) - @stored.ceil_div(block_size) + replaced
 }
 
+// Writing out an append reads the last block if that's partly filled, and by then it's too late to
+// refuse the append. So this tries that read beforehand, if one has already failed in its region.
+pub fn File.check_last_block(self, space: Space) {
+  if @stored % space.shape.block_size == 0 { return }
+
+  if space.unreadable.has(space.shape.region_of(@last_block())) {
+    _ = @read(@stored - 1, @stored, space.shape.block_size)
+  }
+}
+
+fn File.last_block(self) -> Int { @pieces[@pieces.size - 1].extent.end - 1 }
+
 pub fn File.add_to_buffer(edit self, bytes: [u8]) { @buffer.extend(bytes) }
 
 // Writes out the buffer, and then these bytes. The volume has to have the free blocks for both.
@@ -310,7 +322,7 @@ fn File.fill_last_block(edit self, edit volume: Volume, bytes: [u8]) -> Size {
   used = @stored % block_size
   if used == 0 or bytes.is_empty() { return 0 }
 
-  last = @pieces[@pieces.size - 1].extent.end - 1
+  last = @last_block()
   added = bytes.first_items(block_size - used)
   var block = List.filled(block_size, u8(0))
   Device.read(last, edit block)

@@ -242,7 +242,8 @@ test "it agrees with a Map, and keeps the rules" (seed: u32) {
     model.watcher.bad_blocks = List.filled_by(bad_count, _ => rng.below(disk.shape.block_count()))
     take_step(edit fs, edit model, edit disk, step) catch DeviceError(failure) {
       expect failure.reason == "a simulated failure"
-      expect_stopped(edit fs, disk)
+      may_be_refusal = step is :append(_, _) and model.watcher.has_failed_in_unreadable_region
+      if not may_be_refusal { expect_stopped(edit fs, disk) }
       fs = restart(edit disk, edit rng, options)
       files = files_in(fs, disk)
       expect model.durable.has(files)

@@ -24,6 +24,7 @@ pub type Watcher {
   // counted until they have emptied.
   pub bad_blocks: List<Int> = [],
   unreadable_regions: Set<Int> = Set(),
+  pub readonly has_failed_in_unreadable_region: Bool = false,
 }
 
 // For a disk that has just been formatted or mounted.
@@ -127,7 +128,11 @@ pub Watcher is Device {
   forward discards_in_flight, wait_for_discard
 
   fn read(edit self, first: Int, edit bytes: [u8]) fails DeviceError {
-    Device.read(first, edit bytes)
+    Device.read(first, edit bytes) catch e {
+      @has_failed_in_unreadable_region = @unreadable_regions.has(@shape.region_of(first))
+      fail e
+    }
+
     is_packing = @saves_since_change > 0
     if is_packing and @bad_blocks.any(block => first <= block < first + bytes.size / 64) {
       expect not @unreadable_regions.has(@shape.region_of(first))
