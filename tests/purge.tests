@@ -41,7 +41,7 @@ fn purge_and_trim(is_kept: fn(Int) -> Bool) {
   fs.trim()
 }
 
-fn expect_replays(fs: FileSystem, is_kept: fn(Int) -> Bool) {
+pub fn expect_replays(fs: FileSystem, is_kept: fn(Int) -> Bool) {
   kept = List.filled_by(400, number => number).filter(number => is_kept(number))
   expect fs.names() == kept.map(number => "{number}").sorted()
   expect kept.all(number => fs.read("{number}") == replay(number))

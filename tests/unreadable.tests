@@ -3,7 +3,7 @@
 import ../device { Device, DeviceError }
 import ../sim_disk { SimDisk }
 import ../thinfs { FileSystem }
-import ./purge { keep_only, replay, shape, survives_purge, with_400_replays }
+import ./purge { expect_replays, keep_only, replay, shape, survives_purge, with_400_replays }
 
 // Replay 200 has five blocks before this one.
 const bad_block = 51_207
@@ -113,4 +113,25 @@ test "an append to a block that packing can't read is refused, and stops nothing
   fs.append("200", "more")
   fs.sync()
   expect FileSystem.mount().read("200") == kept + "more".bytes
+}
+
+test "one unreadable header doesn't fail a mount, unless the other is lost too" {
+  set_time_limit(120s)
+  _ = after_the_purge()
+  for header in [0, 1] {
+    Device.make_unreadable(header)
+    expect_replays(FileSystem.mount(), survives_purge)
+  }
+
+  header = each(0, 1)
+  Device.make_unreadable(header)
+  if each(true, false) {
+    Device.make_unreadable(1 - header)
+  } else {
+    Device.write(1 - header, [u8(0); 4096])
+  }
+
+  writes_before = Device.meter.writes
+  expect FileSystem.mount() fails DeviceError { reason: "a block can't be read" }
+  expect Device.meter.writes == writes_before
 }
