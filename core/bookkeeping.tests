@@ -52,6 +52,63 @@ test "damage to both headers is reported" {
   expect load_catalog() fails MountError.damaged
 }
 
+type HeaderState = good | flipped | zeroed | unreadable
+
+test "whatever has become of the headers, it loads just if one is good, and says why if none is" {
+  save_twice()
+  states = [each(HeaderState.all), each(HeaderState.all)]
+  header = read_block(0, 64)
+  for block, state in states {
+    match state {
+      :good => {}
+      :flipped => flip(block, 16)
+      :zeroed => Device.write(block, [u8(0); 64])
+      :unreadable => Device.make_unreadable(block)
+    }
+  }
+
+  Device.flush()
+  writes_before = Device.meter.writes
+  if states.has(:good) {
+    expect load_catalog() == sample(200, 2)
+    Device.cut_power(each(0..6))
+    expect read_block(0, 64) == header and read_block(1, 64) == header
+  } else if states.has(:unreadable) {
+    expect load_catalog() fails DeviceError { reason: "a block can't be read" }
+  } else if states.has(:flipped) {
+    expect load_catalog() fails MountError.damaged
+  } else {
+    expect load_catalog() fails MountError.not_formatted
+  }
+
+  expect Device.meter.writes == writes_before + Int(states.count(state => state == :good) == 1)
+}
+
+test "a load fails if it can't rewrite the other header, and the good one is still enough" {
+  save_twice()
+  Device.make_unreadable(each(0, 1))
+
+  // A flush and six reads come before the write and its flush.
+  Device.fail_after(each(7, 8))
+  expect load_catalog() fails DeviceError { reason: "a simulated failure" }
+  Device.cut_power(each(0..6))
+  expect load_catalog() == sample(200, 2)
+}
+
+test "if a save stopped between the headers, either one is enough, and its catalog stays" {
+  var volume = Volume.open()
+  var books = Bookkeeping.format(edit volume)
+  books.save(edit volume, sample(50, 1))
+  Device.fail_after(4)
+  expect books.save(edit volume, sample(50, 2)) fails DeviceError { .. }
+  (lost, seed) = each((0, 1), (1, 2))
+  for block in [lost, 1 - lost] {
+    Device.make_unreadable(block)
+    Device.recover()
+    expect load_catalog() == sample(50, seed)
+  }
+}
+
 test "damage to a link or to the catalog is reported" {
   save_twice()
   flip(each(5, 6, 7), each(0, 7, 8, 63))
