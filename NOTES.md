@@ -34,6 +34,7 @@
 15. After a trim, I'm not billed for a region that holds only bytes that were cut off.
 16. A block that packing can't read never stops the file system, and never turns into wrong bytes.
     It stays where it is, and the break or full pack goes on with the other regions.
+17. One good header is enough to mount, on a device that can still be written.
 
 ## Other rules that a user would notice
 - A saved file that's removed stays live until the next sync. That goes for all its blocks, even
@@ -77,4 +78,4 @@
 - The region with the headers is always billed. They take the disk's first two blocks.
 - A mount waits for discards that were left in flight, and starts with no regions to keep back.
 - A disk can be mounted after it has grown, but not with another block size.
-- Damaged bookkeeping fails a mount.
+- A catalog that's damaged or can't be read fails a mount, since there's only one copy.

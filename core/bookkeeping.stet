@@ -177,9 +177,7 @@ pub fn Bookkeeping.load(edit volume: Volume) -> (Bookkeeping, List<u8>) {
   // An earlier user may have left a header that isn't durable. Nothing may be freed on its word
   // while a power cut could still bring back the one before.
   Device.flush()
-  copies = [read_block(0, block_size), read_block(1, block_size)]
-  if not copies.any(bytes => bytes.starts_with(magic)) { fail MountError.not_formatted }
-  good = copies.find_where(bytes => decode_header(bytes) is not none) else fail MountError.damaged
+  (copies, good) = read_headers(block_size)
   header = decode_header(copies[good]) else panic("this copy was just decoded")
   if header.block_size != block_size { fail MountError.damaged }
 
@@ -210,6 +208,28 @@ pub fn Bookkeeping.load(edit volume: Volume) -> (Bookkeeping, List<u8>) {
   }
 
   (Bookkeeping { block_count: extents.size, extents }, catalog)
+}
+
+// Returns both copies, and which is the first good one. A copy that can't be read is empty.
+fn read_headers(block_size: Int) -> (List<List<u8>>, Int) {
+  var copies = List<List<u8>>(), failure: DeviceError? = none
+  for block in header_blocks.first..header_blocks.end {
+    bytes = read_block(block, block_size) catch e {
+      failure = e
+      []
+    }
+
+    copies.push(bytes)
+  }
+
+  if copies.find_where(bytes => decode_header(bytes) is not none) is some(good) {
+    return (copies, good)
+  }
+
+  // The copy that wasn't read may be good, so the disk isn't known to be blank or damaged.
+  if failure is some(e) { fail e }
+  if copies.any(bytes => bytes.starts_with(magic)) { fail MountError.damaged }
+  fail MountError.not_formatted
 }
 
 fn read_block(block: Int, block_size: Int) -> List<u8> {
