@@ -13,6 +13,9 @@ pub type File {
   pub readonly pieces: List<Piece> = [],
   pub readonly buffer: List<u8> = [],
 
+  // The most bytes that the buffer has had before a cut, since it last gave memory back.
+  buffer_peak: Size = 0,
+
   // Whether the catalog on the disk lists it, so that a power cut could bring it back.
   pub readonly is_saved: Bool = false,
 
@@ -22,6 +25,7 @@ pub type File {
 }
   claim every piece in @pieces { piece.extent.first < piece.extent.end }
   claim @is_saved or not @has_cut_block
+  claim @buffer_peak <= 2 * @buffer.size
 
 // How many of its pieces have this block.
 pub spec fn File.times_has(self, block: Int) -> Int { times_among(@pieces, block) }
@@ -183,8 +187,13 @@ pub fn File.shorten(edit self, edit volume: Volume, size: Size) {
   }
 
   // What's cut off no longer counts against the limit on buffers, so its memory has to go too.
+  // That copies what's kept, so it waits until more has been cut off than that.
+  @buffer_peak = max(@buffer_peak, @buffer.size)
   @buffer.truncate(size - @stored)
-  @buffer.shrink_to_fit()
+  if @buffer_peak > 2 * @buffer.size {
+    @buffer.shrink_to_fit()
+    @buffer_peak = 0
+  }
 }
 
 // Gives up all but its first `count` blocks.
@@ -258,6 +267,7 @@ pub fn File.write_out(edit self, edit volume: Volume, bytes: [u8]) {
   claim if succeeds { @stored == old @stored + old @buffer.size + bytes.size }
   claim @owed(volume.space.shape.block_size) == 0 and (old @has_cut_block or not @has_cut_block)
 
+  @buffer_peak = 0
   @store(edit volume, replace(edit @buffer, []))
   @store(edit volume, bytes)
 }
