@@ -56,3 +56,37 @@ fn cut_files_down(seed: Int) {
 test "what's cut off doesn't pile up in memory, however it's cut" (seed: u32) {
   expect tasks.isolated(limits: Limits { memory: 512 << 10 }, () => cut_files_down(seed)) succeeds
 }
+
+// Keeps answers from all over a file, or from around where its buffer starts, until they come to
+// 4 MiB with 100 bytes added for each.
+fn keep_answers(seed: Int) {
+  var rng = random.new(seed)
+  block_size = [64, 1000, 4096, 65_536][rng.below(4)]
+  var disk = SimDisk.new(Geometry { block_size, region_blocks: 16, region_count: 1024 })
+  bytes = rng.bytes(100_000)
+  (synced, longest) = (rng.below(bytes.size), random_size(edit rng, 17))
+  spread = [longest, bytes.size][rng.below(2)]
+  with Device = edit disk {
+    var fs = FileSystem.format()
+    fs.create("a")
+    fs.append("a", bytes[..synced])
+    fs.sync()
+    fs.append("a", bytes[synced..])
+
+    var answers = List<List<u8>>(), total = 0
+    while total < 4 << 20 {
+      offset = rng.between(max(synced - spread, 0), min(synced + spread, bytes.size))
+      count = rng.below(longest + 1)
+      answer = fs.read("a", offset, count)
+      expect answer == bytes[offset..].first_items(count)
+      total += answer.size + 100
+      answers.push(answer)
+    }
+  }
+}
+
+test "a read's answer takes about as much memory as its bytes, at any offset and count" (
+  seed: u32,
+) {
+  expect tasks.isolated(limits: Limits { memory: 6 << 20 }, () => keep_answers(seed)) succeeds
+}
