@@ -502,16 +502,35 @@ fn File.add_extent(edit self, extent: Extent) {
 pub fn File.read(self, from: Int, to: Int, block_size: Int) -> List<u8> {
   require 0 <= from <= to <= @size()
 
-  var bytes = @read_stored(min(from, @stored), min(to, @stored), block_size)
-  if to > @stored { bytes.extend(@buffer[max(from - @stored, 0)..to - @stored]) }
+  buffered = @buffer[max(from - @stored, 0)..max(to - @stored, 0)]
+  stored_end = min(to, @stored)
+  if from >= stored_end { return copy buffered }
+
+  (first, end) = (from / block_size, stored_end.ceil_div(block_size))
+  count = to - from
+  room = max((end - first) * block_size, count)
+  var bytes = List.filled(room, u8(0))
+  @read_blocks(first, end, edit bytes, block_size)
+  bytes.truncate(stored_end - first * block_size)
+  skipped = from - first * block_size
+
+  // The caller may keep the answer, so it mustn't hold much more than its bytes. But giving room
+  // back takes a copy, which isn't worth it for a large one.
+  if room - count > count / 8 {
+    var exact = List<u8>()
+    exact.reserve_exact(count)
+    exact.extend(bytes[skipped..])
+    exact.extend(buffered)
+    return exact
+  }
+
+  bytes.remove_range(0, skipped)
+  bytes.extend(buffered)
   bytes
 }
 
-fn File.read_stored(self, from: Int, to: Int, block_size: Int) -> List<u8> {
-  if from == to { return [] }
-  first = from / block_size
-  end = to.ceil_div(block_size)
-  var bytes = List.filled((end - first) * block_size, u8(0))
+// Reads the file's blocks from `first` up to `end` into the start of `bytes`.
+fn File.read_blocks(self, first: Int, end: Int, edit bytes: [u8], block_size: Int) {
   for piece in @pieces[@pieces.partition_point(other => other.start <= first) - 1..] {
     if piece.start >= end { break }
     low = max(first, piece.start)
@@ -519,8 +538,4 @@ fn File.read_stored(self, from: Int, to: Int, block_size: Int) -> List<u8> {
     edit part = bytes[(low - first) * block_size..(high - first) * block_size]
     Device.read(piece.extent.first + low - piece.start, edit part)
   }
-
-  bytes.truncate(to - first * block_size)
-  bytes.remove_range(0, from - first * block_size)
-  bytes
 }
