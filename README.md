@@ -38,10 +38,10 @@ demo/main.stet goes a little further. Always call a FileSystem with the device t
 |-|-|
 | `FileSystem.format(options)` | Starts an empty file system. |
 | `FileSystem.mount(options)` | Opens one as it was last synced. |
-| `create(name)`, `append(name, bytes)`, `remove(name)` | Change a file. They send no discard. |
+| `create(name)`, `append(name, bytes)`, `remove(name)` | Change a file. They send no discard. **`create` and `append` may sync by themselves,** to reuse freed space. So if you remove a file and write it again, a power cut can lose both versions. To replace a file safely, write the new version under another name, sync, and then remove the old one. |
 | `shorten(name, size)` | Keeps a file's first `size` bytes, and appends go on from there. Like `remove`, it sends the device no request, works on a full disk, and is durable once it's synced. What's cut off is given back as a removed file is. A size past the end is refused as `too_short`. |
 | `read(name, offset, count)`, `size_of(name)`, `names()` | Read. `read(name)` returns the whole file. |
-| `sync()` | Makes every change so far durable, all at once. |
+| `sync()` | Makes every change so far durable, in one step. That isn't a transaction, since a `create` or an `append` may already have synced some of them. |
 | `between_matches(gap)` | Syncs, and then packs and sends the worthwhile discards, as far as they fit in the gap. It lasts as long as its moves, but doesn't wait for the discards. Keep calling it while the server is quiet. |
 | `trim()` | Syncs, discards every empty region, and waits. It moves no file's blocks. |
 | `pack()` | Syncs, packs regions however full they are, and trims. That leaves at most one region more than the fewest that could hold the live blocks, with the bookkeeping counted twice. |

@@ -206,7 +206,8 @@ pub fn FileSystem.names(self) -> List<Text> { @files.keys().sorted() }
 // Returns none if there's no such file.
 pub fn FileSystem.size_of(self, name: Str) -> Int? { @files.get(name)?.size() }
 
-// Makes an empty file.
+// Makes an empty file. It may sync first, as `append` may. So to replace a file safely, write the
+// new version under another name, sync, and then remove the old one.
 pub fn FileSystem.create(edit self, name: Str) fails Problem | DeviceError uses Device {
   @check_running()
   if @files.has(name) { fail Problem.exists(name) }
@@ -218,9 +219,9 @@ pub fn FileSystem.create(edit self, name: Str) fails Problem | DeviceError uses 
   @has_changed = true
 }
 
-// Adds all of the bytes to the end of a file, or else none of them. If the file ends partway
-// through a block that packing couldn't read, it fails with the device's error, but the file system
-// doesn't stop.
+// Adds all of the bytes to the end of a file, or else none of them. It may sync first. If the file
+// ends partway through a block that packing couldn't read, it fails with the device's error, but
+// the file system doesn't stop.
 pub fn FileSystem.append(edit self, name: Str, bytes: [u8]) fails Problem | DeviceError
     uses Device {
   @check_running()
@@ -377,8 +378,8 @@ pub fn FileSystem.shorten(edit self, name: Str, size: Size) fails Problem | Devi
   @has_changed = true
 }
 
-// Makes every change so far durable, all at once. It writes the whole catalog, so its time grows
-// with the number of files.
+// Makes every change so far durable. A `create` or an `append` may already have synced some of
+// them. It writes the whole catalog, so its time grows with the number of files.
 pub fn FileSystem.sync(edit self) fails DeviceError uses Device {
   claim if succeeds { @failure is none and not @has_changed }
   claim if succeeds {

@@ -5,24 +5,24 @@ import ../device { Device, DeviceError, Geometry }
 import ../sim_disk { SimDisk }
 import ../thinfs { FileSystem, Options, Problem }
 
-const mib = 1 << 20
+pub const mib = 1 << 20
 
 with Device = SimDisk.new(Geometry { region_count: 256 })
 
 // No two blocks of any replays are the same, and a shorter one is the start of a longer one.
-fn replay(size: Int, number: Int = 0) -> List<u8> {
+pub fn replay(size: Int, number: Int = 0) -> List<u8> {
   var bytes = List.filled(size, u8(1 + number))
   for at in 0..size by 4096 { bytes.store_le64(at, u64(at)) }
   bytes
 }
 
-fn write(edit fs: FileSystem, name: Str, bytes: [u8]) {
+pub fn write(edit fs: FileSystem, name: Str, bytes: [u8]) {
   fs.create(name)
   fs.append(name, bytes)
 }
 
 // A new file system, with these bytes synced in the file "a".
-fn with_synced(bytes: [u8], options: Options = Options {}) -> FileSystem {
+pub fn with_synced(bytes: [u8], options: Options = Options {}) -> FileSystem {
   var fs = FileSystem.format(options)
   write(edit fs, "a", bytes)
   fs.sync()
