@@ -1,8 +1,8 @@
 # Notes
 
 ## Open questions about the spec
-- Should an append be refused for an unreadable block that packing hasn't met? If a file ends partway
-  through one, and its region isn't counted as unreadable, writing out an append to it still stops
+- Should an append be refused for an unreadable block that packing hasn't met? If a file ends
+  partway through one, and its region isn't counted as unreadable, writing out an append to it stops
   the file system. Refusing it in time would take a read in every append that starts a buffer, even
   on a good disk, and the owner only asked about the blocks that packing can't read.
 
@@ -26,8 +26,8 @@
     right, and whose failed reads take no longer than good ones.
 11. Only a break or a full pack moves a file's blocks.
 12. After a full pack, I'm billed for at most one region more than the fewest that could hold the
-    live blocks, with the bookkeeping counted twice. Each region that's counted as unreadable may add
-    one more.
+    live blocks, with the bookkeeping counted twice. Each region that's counted as unreadable may
+    add one more.
 13. Packing never fails for lack of room, and files can always be removed afterward.
 14. A file that's just been shortened has exactly the bytes that it had before the new end, and no
     other file has changed.
@@ -61,8 +61,6 @@
 - A failed write, flush or discard while packing stops the file system.
 - Once a read has failed in a region, packing reads no more of it, so good blocks stay there too.
   New and moved blocks can still go to that region.
-- An append to a file that ends partway through a block in such a region first reads that block. If
-  it can't, the append fails with the device's error, and nothing changes or stops.
 - The room that was meant for blocks that stay behind isn't used until that round of packing has
   been saved, so that round's other blocks may go to emptier regions.
 - A break packs as much as fits in its gap, with the save and the discards that follow. Regions

@@ -37,15 +37,15 @@ demo/main.stet goes a little further. Always call a FileSystem with the device t
 | Call | What it does |
 |-|-|
 | `FileSystem.format(options)` | Starts an empty file system. |
-| `FileSystem.mount(options)` | Opens one as it was last synced. |
+| `FileSystem.mount(options)` | Opens one as it was last synced. One good header of the two is enough, and the other is rewritten. |
 | `create(name)`, `append(name, bytes)`, `remove(name)` | Change a file. They send no discard. **`create` and `append` may sync by themselves,** to reuse freed space. So if you remove a file and write it again, a power cut can lose both versions. To replace a file safely, write the new version under another name, sync, and then remove the old one. |
 | `shorten(name, size)` | Keeps a file's first `size` bytes, and appends go on from there. Like `remove`, it sends the device no request, works on a full disk, and is durable once it's synced. What's cut off is given back as a removed file is. A size past the end is refused as `too_short`. |
 | `read(name, offset, count)`, `size_of(name)`, `names()` | Read. `read(name)` returns the whole file. |
 | `sync()` | Makes every change so far durable, in one step. That isn't a transaction, since a `create` or an `append` may already have synced some of them. |
 | `between_matches(gap)` | Syncs, and then packs and sends the worthwhile discards, as far as they fit in the gap. It lasts as long as its moves, but doesn't wait for the discards. Keep calling it while the server is quiet. |
 | `trim()` | Syncs, discards every empty region, and waits. It moves no file's blocks. |
-| `pack()` | Syncs, packs regions however full they are, and trims. That leaves at most one region more than the fewest that could hold the live blocks, with the bookkeeping counted twice. |
-| `usage()` | Counts the regions that are used, idle, being discarded and released, and the files' blocks that have been moved since the format or the mount. |
+| `pack()` | Syncs, packs regions however full they are, and trims. That leaves at most one region more than the fewest that could hold the live blocks, with the bookkeeping counted twice, and one more for each unreadable region. |
+| `usage()` | Counts the regions that are used, idle, being discarded and released, and the files' blocks that have been moved since the format or the mount. `unreadable_regions` says how many of the used regions have a block that packing couldn't read. |
 
 | Option | Default | Meaning |
 |-|-|-|
@@ -62,15 +62,33 @@ batches of 16 it's blocked for 0.95s in all, and at most 100ms at a time. With b
 3.6s and 25ms, since every discard pays for its own setup.
 
 A call fails with a `Problem` (`exists`, `missing`, `full` or `too_short`), and then no file has
-changed, or with a `DeviceError`. After a change fails with a `DeviceError`, mount the disk again.
-Until then, `names`, `size_of` and `usage` may be wrong. A power cut in a blank disk's first format
-may leave it `damaged`, so format it again.
+changed, or with a `DeviceError`. After a change fails with a `DeviceError`, the file system has
+stopped, except as the next section says, so mount the disk again. Until then, `names`, `size_of`
+and `usage` may be wrong. A power cut in a blank disk's first format may leave it `damaged`, so
+format it again.
 
 `SimDisk` has its own clock (`advance`), a `meter` for the bill and the time blocked, and failures
-on demand (`fail_after`, `cut_power`). For another device, provide the port in device.stet, as
-test/scale.stet does. A break plans by the device's `discard_cost` and `io_cost`, and may use all of
-its gap. It doesn't allow for its own computing, so on a real device give it a little less than the
-whole gap.
+on demand (`fail_after`, `cut_power`, `make_unreadable`). For another device, provide the port in
+device.stet, as test/scale.stet does. A break plans by the device's `discard_cost` and `io_cost`,
+and may use all of its gap. It doesn't allow for its own computing, so on a real device give it a
+little less than the whole gap.
+
+## Blocks that can't be read
+No list of bad blocks is kept on the disk. **The package assumes that a block can be read again once
+it has been written,** so a bad block that's freed is reused like any other.
+
+- **A `read`** that covers one fails with the device's error. The rest of the file can be read.
+- **A break or a full pack** leaves it where it is, goes on with the other regions, and succeeds,
+  though that call's packing may not pay. Its region is counted in `usage().unreadable_regions`, and
+  isn't tried again until it has emptied or the disk is mounted again. A break still ends in time if
+  the failed read took no longer than a good one.
+- **An `append`** has to read the file's last block if that's partly filled. If it can't, and the
+  region is counted, the append fails with the device's error, and nothing changes or stops. If the
+  region isn't counted, the file system stops when the append is written out. To go on recording,
+  first shorten the file to before that block.
+- **A mount** that can't read one header uses the other, and rewrites the first. It fails with the
+  device's error if that write fails, if the other header isn't good, or if it can't read the
+  catalog. It never calls such a disk `not_formatted`.
 
 ## What it saves
 bench/main.stet simulates a day with 1 to 16 matches at a time, on regions of 4 MiB. Build it with
@@ -104,6 +122,11 @@ memory. With half of those purged, a break of 50ms computes for about 15ms, one 
 a full pack for 5s, to move 120 GiB. A break with nothing to pack takes about 1ms. Shortening
 all 100,000 files takes about 20ms.
 
+Cutting a footer off each of 170,000 appends takes about 30ms with the appends, on a simulated disk
+(test/cuts.stet). A file's buffer gives its memory back once over half of it has been cut off. An
+answer from `read` takes about as much memory as its bytes, so loading 40 MiB by reads of 64 bytes
+peaks at about 100 MiB, of which 40 are the simulated disk's (test/reads.stet).
+
 Each sync writes the whole catalog, so it isn't for every append. Freeing, packing and mounting slow
 down in a region with very many holes. If two files take turns at each block of a region of 1 GiB,
 freeing or mounting takes about 3.5s for that region.
@@ -129,6 +152,8 @@ loses don't count as free until the next sync.
 | 11. What moves | Only `between_matches` and `pack` do any packing. They never choose to empty a region with a header, or one that's counted as fuller than the percentage that they're packing to. | That a break's percentage is `pack_percent`, that only the chosen regions are emptied, that the emptiest go first and to the fullest, and how much is copied at a time. |
 | 14. Shortening | It's refused if the file is missing or too short, or the file system has stopped, and otherwise it succeeds. It never uses the device. The file then has the new size, and the bytes that it keeps are in the same blocks, or unchanged in memory. No other file changes. A refusal changes nothing, and nor does shortening to the present size. | That those bytes read back, even after a later append, and which `Problem` a refusal gives. |
 | 15. What's cut off | Nothing beyond rule 4. | That a shortened file gives up every block past its new end, so that a trim can release them. |
+| 16. Unreadable blocks | Moving a file only fails if a write, or a wait for a discard, has failed. It writes nothing unless its latest read succeeded. Packing never chooses to empty a region that's counted as unreadable. | That the break or full pack then succeeds, that the bad block stays and the others read back, which regions are counted and for how long, and that an append to such a block is refused. |
+| 17. One good header | Nothing. | Every pair of good, damaged, zeroed and unreadable headers. |
 | 8, 10, 12 and 13. The rest of packing | Nothing. | That packing pays, that a break packs what fits and ends in time, the bill after a full pack, and that there's always room. |
 
 It's also proved that the running totals of the catalog's size and of the buffered appends match the
@@ -144,10 +169,12 @@ These gaps apply to all the rules:
 - **Panics and time.** It isn't proved that a call never panics, that it ends, or that it's quick.
 
 tests/model.tests runs random calls, failures and power cuts against a plain model. It checks rules
-1 to 7, 10, 11, 14 and 15, each `full` and `usage()`, from the disk's own bytes and the requests
+1 to 7, 10, 11 and 14 to 16, each `full` and `usage()`, from the disk's own bytes and the requests
 that it gets. tests/packing.tests packs random layouts, and compares the bill with that of a twin
-that moves nothing. tests/purge.tests fails a full pack and a break at each request, at full size,
-and tests/shorten.tests does that to the append and the sync that follow a cut.
+that moves nothing. It also packs them with random blocks unreadable. tests/purge.tests fails a full
+pack and a break at each request, at full size. tests/unreadable.tests does that to a break that
+meets a bad block, and tests/shorten.tests to the append and the sync that follow a cut.
+tests/costs.tests limits the copying and the memory of random cuts and reads.
 tests/harsh_disk.tests reads files back from a device that does the worst that its port allows, and
 slow/importer.sh releases programs that import the package. The gate doesn't run that one, so run
 `sh slow/importer.sh` after a change to a claim or a public call.

@@ -2,7 +2,7 @@
 //
 // Call it inside `with Device = …`, and always with the device that it was made on. After a
 // change fails with a DeviceError, so does every later call that can, until the disk is mounted
-// again. Until then, `names`, `size_of` and `usage` may be wrong.
+// again. Until then, `names`, `size_of` and `usage` may be wrong. `append` has the one exception.
 
 pub module
 
