@@ -10,7 +10,13 @@ const lobbies = 50
 
 // A device that takes no time, so that only the file system is timed. It drops the replays, whose
 // bytes are all 0xff, and stores every other block.
-type SparseDisk { billed: Set<Int> = Set(), blocks: Map<Int, List<u8>> = Map() }
+type SparseDisk {
+  billed: Set<Int> = Set(),
+  blocks: Map<Int, List<u8>> = Map(),
+
+  // Whether the replays in every tenth region can't be read.
+  has_bad_regions: Bool = false,
+}
 
 SparseDisk is Device {
   fn geometry(self) -> Geometry { shape }
@@ -25,6 +31,8 @@ SparseDisk is Device {
   fn read(self, first: Int, edit bytes: [u8]) fails DeviceError {
     if @blocks.get(first) is some(block) {
       bytes[..4096].copy_from(block)
+    } else if @has_bad_regions and shape.region_of(first) % 10 == 1 {
+      fail DeviceError { reason: "a block can't be read" }
     } else {
       bytes.fill(0xff)
     }
@@ -73,8 +81,8 @@ fn record_small_frames(edit fs: FileSystem) {
 }
 
 // Keeps every other replay, and packs them on a disk of their own.
-fn purge_and_pack() {
-  var disk = SparseDisk {}, started = Clock.monotonic()
+fn purge_and_pack(has_bad_regions: Bool) {
+  var disk = SparseDisk { has_bad_regions }, started = Clock.monotonic()
   usage = with Device = edit disk {
     var first = FileSystem.format(thinfs.Options { buffer_bytes: 0 })
     record_large_replays(edit first)
@@ -97,7 +105,10 @@ fn purge_and_pack() {
   }
 
   bookkeeping = usage.live_blocks - file_count / 2 * 5 * 256
-  if disk.billed.size > (usage.live_blocks + bookkeeping).ceil_div(shape.region_blocks) + 1 {
+  fewest = (usage.live_blocks + bookkeeping).ceil_div(shape.region_blocks)
+  Console.print("{usage.unreadable_regions} regions are unreadable")
+  if (usage.unreadable_regions > 0) != has_bad_regions { panic("that count is wrong") }
+  if disk.billed.size > fewest + 1 + usage.unreadable_regions {
     panic("{disk.billed.size} regions are billed after a full pack")
   }
 }
@@ -158,6 +169,6 @@ fn main() {
     panic("{disk.billed.size} regions are billed after a full trim")
   }
 
-  purge_and_pack()
+  for has_bad_regions in [false, true] { purge_and_pack(has_bad_regions) }
   shorten_every_replay()
 }
