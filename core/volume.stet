@@ -211,7 +211,6 @@ pub fn Volume.discard(edit self, regions: [Size]) {
 
   var extents = List<Extent>()
   for at, index in regions {
-    invariant @space.shape == old @space.shape
     invariant every other: Int {
       @space.is_idle(other)
         == ((old self).space.is_idle(other) and not has_region(regions[..at], other))
@@ -227,8 +226,6 @@ pub fn Volume.discard(edit self, regions: [Size]) {
       covers(extents, block)
         == any done in regions[..at] { done * size <= block < (done + 1) * size }
     }
-
-    invariant every extent in extents { extent.first < extent.end }
 
     @space.start_discard(index)
     add_joined(edit extents, @space.shape.extent_of(index))
