@@ -1,11 +1,5 @@
 # Notes
 
-## Open questions about the spec
-- Should an append be refused for an unreadable block that packing hasn't met? If a file ends
-  partway through one, and its region isn't counted as unreadable, writing out an append to it stops
-  the file system. Refusing it in time would take a read in every append that starts a buffer, even
-  on a good disk, and the owner only asked about the blocks that packing can't read.
-
 ## Rules that must always hold
 1. A discard never covers a live block: I read back what I wrote, until I remove the file or cut
    those bytes off.
