@@ -37,6 +37,15 @@ test "a name has to be new to create, and known for anything else" {
   expect fs.append("a", [1]) fails Problem.missing("a")
 }
 
+test "each refusal says what's wrong" {
+  var fs = FileSystem.format(), texts = List<Text>()
+  fs.create("a")
+  fs.create("a") catch e { texts.push("{e}") }
+  fs.remove("b") catch e { texts.push("{e}") }
+  fs.append("a", sample(8192)) catch e { texts.push("{e}") }
+  expect texts == ["there's already a file named a", "there's no file named b", "the disk is full"]
+}
+
 test "an append that doesn't fit changes nothing, and fits after a removal"
     with Device = SimDisk.new(Geometry { region_blocks: 16, region_count: 16 }) {
   var fs = FileSystem.format()
