@@ -6,6 +6,8 @@
 
 pub module
 
+part fs/discarding, fs/moving, fs/saving
+
 import ./core/bookkeeping { Bookkeeping }
 import ./core/catalog
 import ./core/file { File, has_freed_nothing }
@@ -253,75 +255,6 @@ pub fn FileSystem.append(edit self, name: Str, bytes: [u8]) fails Problem | Devi
   @buffered_bytes += bytes.size
 }
 
-fn FileSystem.write_buffers(edit self) {
-  proved require @failure is none
-  claim fails == (@failure is not none)
-  claim if succeeds {
-    every _, file in @files { file.buffer.is_empty() }
-  }
-
-  claim if succeeds {
-    every name: Text { have_same_size(@files, old @files, name) }
-  }
-
-  names = @buffered_files.keys()
-  for at, name in names {
-    invariant every other, file in @files { file.buffer.is_empty() or names[at..].has(other) }
-
-    @write_out(name, [])
-  }
-
-  @buffered_files.clear()
-}
-
-fn FileSystem.write_out(edit self, name: Str, bytes: [u8]) {
-  proved require @failure is none
-  claim fails == (@failure is not none)
-  claim @files.has(name) and (old @files).has(name) and @files[name].buffer.is_empty()
-  claim if succeeds {
-    @files[name].length() == (old @files)[name].length() + bytes.size
-  }
-
-  claim every other: Text {
-    other == name or @files.get(other) == (old @files).get(other)
-  }
-
-  edit file = @files[name]
-  pieces_before = file.pieces.size
-  @buffered_bytes -= file.buffer.size
-  @blocks_owed -= file.blocks_owed(@volume.space.shape.block_size)
-  file.write_out(edit @volume, bytes) catch e { fail stop(edit @failure, e) }
-  @catalog_size += (file.pieces.size - pieces_before) * catalog.bytes_per_extent
-}
-
-// A sync frees the blocks that were removed or cut off. So it's tried before the disk is called
-// full, and also before new blocks would bill another region or keep one of theirs billed, as long
-// as it would free more than it writes. It also saves each cut, which then needs no replacement.
-fn FileSystem.make_room(edit self, blocks: Int, catalog_bytes: Int, replacements: Int = 0) {
-  claim if succeeds {
-    every name: Text { have_same_size(@files, old @files, name) }
-  }
-
-  needed = @blocks_needed(blocks + replacements, catalog_bytes)
-  space = @volume.space
-  could_save = needed > space.paid_for_blocks() and space.retired_blocks > @books.block_count
-  if could_save or needed > space.free_blocks() {
-    @sync()
-    if @blocks_needed(blocks, catalog_bytes) > @volume.space.free_blocks() { fail Problem.full }
-  }
-}
-
-// How many blocks have to be free, in order to add these blocks and bytes of catalog. A sync writes
-// a new catalog before it frees the old one. So there always has to be room for the next one, and
-// for the one after that, or a full disk could never be emptied.
-fn FileSystem.blocks_needed(self, blocks: Int, catalog_bytes: Int) -> Int {
-  // At worst, each block that hasn't been placed will be an extent of its own.
-  unplaced = @blocks_owed + blocks
-  catalog_size = @catalog_size + catalog_bytes + unplaced * catalog.bytes_per_extent
-  next = bookkeeping.blocks_for(catalog_size, @volume.space.shape.block_size)
-  unplaced + next + max(next - @books.block_count, 0)
-}
-
 // Returns `count` bytes from `offset` on, or fewer if the file ends first.
 pub fn FileSystem.read(self, name: Str, offset: Size = 0, count: Size? = none) -> List<u8>
     fails Problem | DeviceError uses Device {
@@ -390,86 +323,6 @@ pub fn FileSystem.sync(edit self) fails DeviceError uses Device {
   if @has_changed { @save() }
 }
 
-fn FileSystem.save(edit self) {
-  proved require @failure is none
-  claim fails == (@failure is not none)
-  claim if succeeds { not @has_changed }
-  claim if succeeds {
-    every name: Text { have_same_size(@files, old @files, name) }
-  }
-
-  @write_buffers()
-  @books.save(edit @volume, catalog.encode(@files)) catch e { fail stop(edit @failure, e) }
-  @mark_saved()
-}
-
-fn FileSystem.mark_saved(edit self) {
-  proved require @volume.space.retired.is_empty()
-    and every _, file in @files { file.buffer.is_empty() }
-  claim not @has_changed and every name: Text { have_same_size(@files, old @files, name) }
-
-  for _, edit file in @files { file.mark_saved() }
-  @has_changed = false
-}
-
-// A sync places the catalog before it frees anything, so there may be a better place afterward.
-fn FileSystem.pack_catalog(edit self) {
-  proved require @failure is none and not @has_changed
-  claim if succeeds { not @has_changed }
-  claim if succeeds {
-    every name: Text { have_same_size(@files, old @files, name) }
-  }
-
-  if @books.is_worth_moving(@volume.space) { @save() }
-}
-
-// Moves every file's blocks out of these regions, and then saves, which frees the old ones. A
-// region in which a read fails is marked as unreadable, and keeps the blocks that it still has.
-fn FileSystem.empty_regions(edit self, regions: [Int]) {
-  proved require @failure is none and not @has_changed
-  claim if succeeds { not @has_changed }
-  claim fails == (@failure is not none)
-  claim if succeeds {
-    every name: Text { have_same_size(@files, old @files, name) }
-  }
-
-  @has_changed = true
-  @volume.set_emptying(regions, true)
-  for name in @files_to_move() { @move_out(name) }
-  @save()
-  @volume.set_emptying(regions, false)
-}
-
-fn FileSystem.files_to_move(self) -> List<Text> {
-  var names = List<Text>()
-  for name, file in @files {
-    if file.has_blocks_to_move(@volume.space) { names.push(name) }
-  }
-
-  names
-}
-
-fn FileSystem.move_out(edit self, name: Str) {
-  proved require @failure is none and @has_changed
-  claim fails == (@failure is not none)
-  claim every other: Text { have_same_size(@files, old @files, other) }
-
-  chunk = @blocks_per_move()
-  edit file = @files[name]
-  pieces_before = file.pieces.size
-  moved = file.move_out(edit @volume, chunk) catch e { fail stop(edit @failure, e) }
-  @catalog_size += (file.pieces.size - pieces_before) * catalog.bytes_per_extent
-  @moved_blocks += moved
-}
-
-fn FileSystem.blocks_per_move(self) -> Int {
-  max(@options.buffer_bytes / @volume.space.shape.block_size, 1)
-}
-
-fn FileSystem.packing_terms(self, percent: Percent, fewest: Int) -> packing.Terms {
-  packing.Terms { percent, fewest, chunk: @blocks_per_move(), cost: Device.io_cost() }
-}
-
 // Call this when no match is running, and the next starts in `gap`. It syncs, however short the gap
 // is, and packs as many sparse regions as it has time to release. Then, of the discards that aren't
 // likely to be wasted, it sends as many as the device expects to finish in time, and doesn't wait
@@ -497,92 +350,6 @@ pub fn FileSystem.between_matches(edit self, gap: Duration) fails DeviceError us
 
     @discard(idle.split_off(idle.size - size))
   }
-}
-
-// Moves what there's time for, after the discards of the regions that are already empty.
-fn FileSystem.pack_until(edit self, deadline: Duration) {
-  proved require @failure is none and not @has_changed
-  claim if succeeds { not @has_changed }
-  claim if succeeds {
-    every name: Text { have_same_size(@files, old @files, name) }
-  }
-
-  while @books.is_worth_moving(@volume.space) {
-    if not @has_time_to_save(deadline) { return }
-    @save()
-  }
-
-  while @regions_to_empty_by(deadline) is some(regions) { @empty_regions(regions) }
-}
-
-// A round only pays if it adds to this break's discards. So it has to leave more regions idle than
-// are kept back, with the time to discard all the rest.
-fn FileSystem.regions_to_empty_by(self, deadline: Duration) -> List<Int>? {
-  spare = @spare_regions()
-  terms = @packing_terms(@options.pack_percent, fewest: max(1 - spare, 1))
-  packing.choose(@volume.space, @books, @files, terms, (emptied, work) => {
-    @has_time_for(work, spare + emptied, deadline)
-  })
-}
-
-fn FileSystem.has_time_to_save(self, deadline: Duration) -> Bool {
-  space = @volume.space
-  trial = Rehearsal.new(space, rehearsal.fullest_first(space, @books))
-  work = trial.time_to_save(@books.block_count, Device.io_cost())
-  @has_time_for(work, @discards_that_fit(@spare_regions(), deadline), deadline)
-}
-
-// How many of these regions could be discarded in time, if nothing else were done.
-fn FileSystem.discards_that_fit(self, regions: Int, deadline: Duration) -> Int {
-  time = deadline - Device.now()
-  schedule.batches_within(time, regions, @options.batch_regions, Device.discard_cost()).sum()
-}
-
-// Whether this work, and then the discards of this many regions, would end in time.
-fn FileSystem.has_time_for(self, work: Duration, regions: Size, deadline: Duration) -> Bool {
-  discards = schedule.time_for(regions, @options.batch_regions, Device.discard_cost())
-  work + discards <= deadline - Device.now()
-}
-
-fn FileSystem.discard(edit self, regions: [Size]) {
-  // With everything synced, a power cut can't bring back a file that has been removed.
-  proved require @failure is none and not @has_changed
-  proved require @volume.space.may_discard(regions)
-
-  // A discard covers no block of any file, or of the bookkeeping.
-  claim before Device.discard(sent) {
-    every extent in sent {
-      every block in extent.first..extent.end { (old self).owners_of(block) == 0 }
-    }
-  }
-
-  // If the device may or may not have it, there's no telling which discards have finished.
-  claim fails == (@failure is not none)
-  claim every index: Int {
-    @volume.space.is_idle(index)
-      == ((old self).volume.space.is_idle(index) and not has_region(regions, index))
-  }
-
-  @volume.discard(regions) catch e { fail stop(edit @failure, e) }
-}
-
-// Ends the period since the last break, and returns how many idle regions to keep.
-fn FileSystem.update_forecast(edit self) -> Int {
-  @forecast.record(@period_so_far(), @options.horizon)
-  @volume.start_period()
-  @forecast.regions_needed()
-}
-
-// How many more regions are idle than a break would now keep back. It's negative if too few are.
-fn FileSystem.spare_regions(self) -> Int {
-  var updated = copy @forecast
-  updated.record(@period_so_far(), @options.horizon)
-  @volume.space.idle_count() - updated.regions_needed()
-}
-
-fn FileSystem.period_so_far(self) -> Period {
-  space = @volume.space
-  Period { ended: Device.now(), start: space.used_at_start, peak: space.used_at_peak }
 }
 
 // Syncs, discards every empty region, and waits until that's done. The device then bills for

@@ -1,0 +1,106 @@
+// Moves the catalog and packs the files' blocks, so that fewer regions are in use.
+
+part of thinfs
+
+// Moves what there's time for, after the discards of the regions that are already empty.
+fn FileSystem.pack_until(edit self, deadline: Duration) {
+  proved require @failure is none and not @has_changed
+  claim if succeeds { not @has_changed }
+  claim if succeeds {
+    every name: Text { have_same_size(@files, old @files, name) }
+  }
+
+  while @books.is_worth_moving(@volume.space) {
+    if not @has_time_to_save(deadline) { return }
+    @save()
+  }
+
+  while @regions_to_empty_by(deadline) is some(regions) { @empty_regions(regions) }
+}
+
+// A sync places the catalog before it frees anything, so there may be a better place afterward.
+fn FileSystem.pack_catalog(edit self) {
+  proved require @failure is none and not @has_changed
+  claim if succeeds { not @has_changed }
+  claim if succeeds {
+    every name: Text { have_same_size(@files, old @files, name) }
+  }
+
+  if @books.is_worth_moving(@volume.space) { @save() }
+}
+
+fn FileSystem.has_time_to_save(self, deadline: Duration) -> Bool {
+  space = @volume.space
+  trial = Rehearsal.new(space, rehearsal.fullest_first(space, @books))
+  work = trial.time_to_save(@books.block_count, Device.io_cost())
+  @has_time_for(work, @discards_that_fit(@spare_regions(), deadline), deadline)
+}
+
+// A round only pays if it adds to this break's discards. So it has to leave more regions idle than
+// are kept back, with the time to discard all the rest.
+fn FileSystem.regions_to_empty_by(self, deadline: Duration) -> List<Int>? {
+  spare = @spare_regions()
+  terms = @packing_terms(@options.pack_percent, fewest: max(1 - spare, 1))
+  packing.choose(@volume.space, @books, @files, terms, (emptied, work) => {
+    @has_time_for(work, spare + emptied, deadline)
+  })
+}
+
+fn FileSystem.packing_terms(self, percent: Percent, fewest: Int) -> packing.Terms {
+  packing.Terms { percent, fewest, chunk: @blocks_per_move(), cost: Device.io_cost() }
+}
+
+// How many of these regions could be discarded in time, if nothing else were done.
+fn FileSystem.discards_that_fit(self, regions: Int, deadline: Duration) -> Int {
+  time = deadline - Device.now()
+  schedule.batches_within(time, regions, @options.batch_regions, Device.discard_cost()).sum()
+}
+
+// Whether this work, and then the discards of this many regions, would end in time.
+fn FileSystem.has_time_for(self, work: Duration, regions: Size, deadline: Duration) -> Bool {
+  discards = schedule.time_for(regions, @options.batch_regions, Device.discard_cost())
+  work + discards <= deadline - Device.now()
+}
+
+// Moves every file's blocks out of these regions, and then saves, which frees the old ones. A
+// region in which a read fails is marked as unreadable, and keeps the blocks that it still has.
+fn FileSystem.empty_regions(edit self, regions: [Int]) {
+  proved require @failure is none and not @has_changed
+  claim if succeeds { not @has_changed }
+  claim fails == (@failure is not none)
+  claim if succeeds {
+    every name: Text { have_same_size(@files, old @files, name) }
+  }
+
+  @has_changed = true
+  @volume.set_emptying(regions, true)
+  for name in @files_to_move() { @move_out(name) }
+  @save()
+  @volume.set_emptying(regions, false)
+}
+
+fn FileSystem.files_to_move(self) -> List<Text> {
+  var names = List<Text>()
+  for name, file in @files {
+    if file.has_blocks_to_move(@volume.space) { names.push(name) }
+  }
+
+  names
+}
+
+fn FileSystem.move_out(edit self, name: Str) {
+  proved require @failure is none and @has_changed
+  claim fails == (@failure is not none)
+  claim every other: Text { have_same_size(@files, old @files, other) }
+
+  chunk = @blocks_per_move()
+  edit file = @files[name]
+  pieces_before = file.pieces.size
+  moved = file.move_out(edit @volume, chunk) catch e { fail stop(edit @failure, e) }
+  @catalog_size += (file.pieces.size - pieces_before) * catalog.bytes_per_extent
+  @moved_blocks += moved
+}
+
+fn FileSystem.blocks_per_move(self) -> Int {
+  max(@options.buffer_bytes / @volume.space.shape.block_size, 1)
+}
