@@ -10,11 +10,12 @@ part fs/discarding, fs/moving, fs/saving
 
 import ./core/bookkeeping { Bookkeeping }
 import ./core/catalog
+import ./core/deadline { Deadline }
 import ./core/file { File, has_freed_nothing }
 import ./core/forecast { Forecast, Period }
 import ./core/packing
 import ./core/rehearsal { Rehearsal }
-import ./core/schedule
+import ./core/space { Space }
 import ./core/volume { Volume, has_region }
 import ./device { Device, DeviceError }
 
@@ -332,24 +333,12 @@ pub fn FileSystem.between_matches(edit self, gap: Duration) fails DeviceError us
     every name: Text { have_same_size(@files, old @files, name) }
   }
 
-  deadline = Device.now() + gap
+  deadline = Deadline { time: Device.now() + gap, batch_regions: @options.batch_regions }
   @sync()
 
   // Any discard that's in flight would block the reads and writes.
-  if Device.now() < deadline and @volume.unfinished().is_empty() { @pack_until(deadline) }
-
-  cost = Device.discard_cost()
-  var time = deadline - Device.now()
-  for regions in @volume.unfinished() { time -= cost.time_for(regions) }
-
-  // The regions that would be reused last go first.
-  var idle = @volume.space.idle_regions()
-  spare = idle.size - @update_forecast()
-  for size in schedule.batches_within(time, spare, @options.batch_regions, cost) {
-    invariant @volume.space.may_discard(idle)
-
-    @discard(idle.split_off(idle.size - size))
-  }
+  if not deadline.has_passed() and @volume.unfinished().is_empty() { @pack_until(deadline) }
+  @discard_spare_regions(deadline)
 }
 
 // Syncs, discards every empty region, and waits until that's done. The device then bills for

@@ -2,23 +2,34 @@
 
 part of thinfs
 
-// Ends the period since the last break, and returns how many idle regions to keep.
-fn FileSystem.update_forecast(edit self) -> Int {
-  @forecast.record(@period_so_far(), @options.horizon)
+// Ends a break, by discarding as many of the spare regions as there's time for.
+fn FileSystem.discard_spare_regions(edit self, deadline: Deadline) {
+  proved require @failure is none and not @has_changed
+
+  spare = end_period(edit @forecast, @volume.space, @options.horizon)
   @volume.start_period()
-  @forecast.regions_needed()
+
+  // The regions that would be reused last go first.
+  var idle = @volume.space.idle_regions()
+  for size in deadline.batches_that_fit(spare, @volume.unfinished()) {
+    invariant @volume.space.may_discard(idle)
+
+    @discard(idle.split_off(idle.size - size))
+  }
 }
 
-// How many more regions are idle than a break would now keep back. It's negative if too few are.
+// How many regions would be spare if the break ended now.
 fn FileSystem.spare_regions(self) -> Int {
-  var updated = copy @forecast
-  updated.record(@period_so_far(), @options.horizon)
-  @volume.space.idle_count() - updated.regions_needed()
+  var forecast = copy @forecast
+  end_period(edit forecast, @volume.space, @options.horizon)
 }
 
-fn FileSystem.period_so_far(self) -> Period {
-  space = @volume.space
-  Period { ended: Device.now(), start: space.used_at_start, peak: space.used_at_peak }
+// Adds the period since the last break to the forecast, and returns how many regions are spare.
+// Those are the idle ones beyond what it keeps back, so the number is negative if too few are idle.
+fn end_period(edit forecast: Forecast, space: Space, horizon: Duration) -> Int {
+  period = Period { ended: Device.now(), start: space.used_at_start, peak: space.used_at_peak }
+  forecast.record(period, horizon)
+  space.idle_count() - forecast.regions_needed()
 }
 
 fn FileSystem.discard(edit self, regions: [Size]) {

@@ -3,7 +3,7 @@
 part of thinfs
 
 // Moves what there's time for, after the discards of the regions that are already empty.
-fn FileSystem.pack_until(edit self, deadline: Duration) {
+fn FileSystem.pack_until(edit self, deadline: Deadline) {
   proved require @failure is none and not @has_changed
   claim if succeeds { not @has_changed }
   claim if succeeds {
@@ -29,37 +29,25 @@ fn FileSystem.pack_catalog(edit self) {
   if @books.is_worth_moving(@volume.space) { @save() }
 }
 
-fn FileSystem.has_time_to_save(self, deadline: Duration) -> Bool {
+fn FileSystem.has_time_to_save(self, deadline: Deadline) -> Bool {
   space = @volume.space
   trial = Rehearsal.new(space, rehearsal.fullest_first(space, @books))
   work = trial.time_to_save(@books.block_count, Device.io_cost())
-  @has_time_for(work, @discards_that_fit(@spare_regions(), deadline), deadline)
+  deadline.has_time_for(work, deadline.batches_that_fit(@spare_regions(), unfinished: []).sum())
 }
 
 // A round only pays if it adds to this break's discards. So it has to leave more regions idle than
 // are kept back, with the time to discard all the rest.
-fn FileSystem.regions_to_empty_by(self, deadline: Duration) -> List<Int>? {
+fn FileSystem.regions_to_empty_by(self, deadline: Deadline) -> List<Int>? {
   spare = @spare_regions()
   terms = @packing_terms(@options.pack_percent, fewest: max(1 - spare, 1))
   packing.choose(@volume.space, @books, @files, terms, (emptied, work) => {
-    @has_time_for(work, spare + emptied, deadline)
+    deadline.has_time_for(work, spare + emptied)
   })
 }
 
 fn FileSystem.packing_terms(self, percent: Percent, fewest: Int) -> packing.Terms {
   packing.Terms { percent, fewest, chunk: @blocks_per_move(), cost: Device.io_cost() }
-}
-
-// How many of these regions could be discarded in time, if nothing else were done.
-fn FileSystem.discards_that_fit(self, regions: Int, deadline: Duration) -> Int {
-  time = deadline - Device.now()
-  schedule.batches_within(time, regions, @options.batch_regions, Device.discard_cost()).sum()
-}
-
-// Whether this work, and then the discards of this many regions, would end in time.
-fn FileSystem.has_time_for(self, work: Duration, regions: Size, deadline: Duration) -> Bool {
-  discards = schedule.time_for(regions, @options.batch_regions, Device.discard_cost())
-  work + discards <= deadline - Device.now()
 }
 
 // Moves every file's blocks out of these regions, and then saves, which frees the old ones. A
