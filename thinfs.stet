@@ -337,7 +337,10 @@ pub fn FileSystem.between_matches(edit self, gap: Duration) fails DeviceError us
   @sync()
 
   // Any discard that's in flight would block the reads and writes.
-  if not deadline.has_passed() and @volume.unfinished().is_empty() { @pack_until(deadline) }
+  if not deadline.has_passed() and @volume.unfinished().is_empty() {
+    @consolidate(@options.pack_percent, deadline)
+  }
+
   @discard_spare_regions(deadline)
 }
 
@@ -355,20 +358,8 @@ pub fn FileSystem.trim(edit self) fails DeviceError uses Device {
   }
 
   @sync()
-  @pack_catalog()
-  idle = @volume.space.idle_regions()
-  var done = 0
-  while done < idle.size {
-    invariant 0 <= done <= idle.size and @volume.space.may_discard(idle[done..])
-    invariant every index: Int {
-      if @volume.space.is_idle(index) { has_region(idle[done..], index) }
-    }
-
-    batch = idle[done..].first_items(@options.batch_regions)
-    @discard(batch)
-    done += batch.size
-  }
-
+  _ = @move_catalog(deadline: none)
+  @discard_idle_regions()
   @volume.wait_for_discards() catch e { fail stop(edit @failure, e) }
   prove every block: Int { @volume.space.is_live(block) == (@owners_of(block) > 0) }
   prove every index, region in @volume.space.regions {
@@ -393,13 +384,7 @@ pub fn FileSystem.pack(edit self) fails DeviceError uses Device {
   }
 
   @sync()
-  while @books.is_worth_moving(@volume.space) { @save() }
-
-  terms = @packing_terms(percent: 100, fewest: 1)
-  while packing.choose(@volume.space, @books, @files, terms, (_, _) => true) is some(regions) {
-    @empty_regions(regions)
-  }
-
+  @consolidate(percent: 100, deadline: none)
   @trim()
 }
 

@@ -1,4 +1,4 @@
-// Decides which idle regions a break gives back, and sends the discards.
+// Decides which idle regions a break or a trim gives back, and sends the discards.
 
 part of thinfs
 
@@ -30,6 +30,27 @@ fn end_period(edit forecast: Forecast, space: Space, horizon: Duration) -> Int {
   period = Period { ended: Device.now(), start: space.used_at_start, peak: space.used_at_peak }
   forecast.record(period, horizon)
   space.idle_count() - forecast.regions_needed()
+}
+
+// A trim keeps none back.
+fn FileSystem.discard_idle_regions(edit self) {
+  proved require @failure is none and not @has_changed
+  claim if succeeds {
+    every index: Int { not @volume.space.is_idle(index) }
+  }
+
+  idle = @volume.space.idle_regions()
+  var done = 0
+  while done < idle.size {
+    invariant 0 <= done <= idle.size and @volume.space.may_discard(idle[done..])
+    invariant every index: Int {
+      if @volume.space.is_idle(index) { has_region(idle[done..], index) }
+    }
+
+    batch = idle[done..].first_items(@options.batch_regions)
+    @discard(batch)
+    done += batch.size
+  }
 }
 
 fn FileSystem.discard(edit self, regions: [Size]) {

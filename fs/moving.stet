@@ -2,33 +2,35 @@
 
 part of thinfs
 
-// Moves what there's time for, after the discards of the regions that are already empty.
-fn FileSystem.pack_until(edit self, deadline: Deadline) {
+// Moves the catalog for as long as that helps, and then packs the regions that are at most
+// `percent` full. A break has a deadline, and a full pack has none.
+fn FileSystem.consolidate(edit self, percent: Percent, deadline: Deadline?) {
   proved require @failure is none and not @has_changed
   claim if succeeds { not @has_changed }
   claim if succeeds {
     every name: Text { have_same_size(@files, old @files, name) }
   }
 
-  while @books.is_worth_moving(@volume.space) {
-    if not @has_time_to_save(deadline) { return }
-    @save()
-  }
-
-  while @regions_to_empty_by(deadline) is some(regions) { @empty_regions(regions) }
+  while @move_catalog(deadline) {}
+  while @regions_to_empty(percent, deadline) is some(regions) { @empty_regions(regions) }
 }
 
 // A sync places the catalog before it frees anything, so there may be a better place afterward.
-fn FileSystem.pack_catalog(edit self) {
+// This saves it again if that leaves fewer regions in use and there's time, and says if it did.
+fn FileSystem.move_catalog(edit self, deadline: Deadline?) -> Bool {
   proved require @failure is none and not @has_changed
   claim if succeeds { not @has_changed }
   claim if succeeds {
     every name: Text { have_same_size(@files, old @files, name) }
   }
 
-  if @books.is_worth_moving(@volume.space) { @save() }
+  if not @books.is_worth_moving(@volume.space) { return false }
+  if deadline is some(limit) and not @has_time_to_save(limit) { return false }
+  @save()
+  true
 }
 
+// The discards of the regions that are already spare have first call on the time.
 fn FileSystem.has_time_to_save(self, deadline: Deadline) -> Bool {
   space = @volume.space
   trial = Rehearsal.new(space, rehearsal.fullest_first(space, @books))
@@ -36,18 +38,15 @@ fn FileSystem.has_time_to_save(self, deadline: Deadline) -> Bool {
   deadline.has_time_for(work, deadline.batches_that_fit(@spare_regions(), unfinished: []).sum())
 }
 
-// A round only pays if it adds to this break's discards. So it has to leave more regions idle than
-// are kept back, with the time to discard all the rest.
-fn FileSystem.regions_to_empty_by(self, deadline: Deadline) -> List<Int>? {
-  spare = @spare_regions()
-  terms = @packing_terms(@options.pack_percent, fewest: max(1 - spare, 1))
+// Chooses the next round of packing. In a break, a round only pays if it adds to the discards. So
+// it has to leave more regions idle than are kept back, with the time to discard all the rest.
+fn FileSystem.regions_to_empty(self, percent: Percent, deadline: Deadline?) -> List<Int>? {
+  spare = if deadline is none { 0 } else { @spare_regions() }
+  fewest = max(1 - spare, 1)
+  terms = packing.Terms { percent, fewest, chunk: @blocks_per_move(), cost: Device.io_cost() }
   packing.choose(@volume.space, @books, @files, terms, (emptied, work) => {
-    deadline.has_time_for(work, spare + emptied)
+    deadline?.has_time_for(work, spare + emptied) else true
   })
-}
-
-fn FileSystem.packing_terms(self, percent: Percent, fewest: Int) -> packing.Terms {
-  packing.Terms { percent, fewest, chunk: @blocks_per_move(), cost: Device.io_cost() }
 }
 
 // Moves every file's blocks out of these regions, and then saves, which frees the old ones. A
