@@ -1,10 +1,7 @@
-// Four regions of two blocks. Only discards take time: 25ms for one region, and 30ms for two.
-fn small_disk() -> SimDisk {
-  shape = Geometry { block_size: 64, region_blocks: 2, region_count: 4 }
-  SimDisk.new(shape, Timing { per_request: 0s, per_block: 0s })
-}
+import ./tests/helpers { small_disk }
 
-with Device = small_disk()
+// Only discards take time: 25ms for one region, and 30ms for two.
+with Device = small_disk(4, region_blocks: 2)
 
 fn read_block(block: Int) -> [u8; 64] {
   var bytes = [u8(9); 64]
@@ -77,7 +74,7 @@ test "requests fail from the chosen one on, until the disk recovers" {
 }
 
 test "reads, writes and flushes take as long as the disk estimates"
-    with Device = SimDisk.new(Geometry { block_size: 64, region_blocks: 2, region_count: 4 }) {
+    with Device = small_disk(4, Timing {}, region_blocks: 2) {
   cost = Device.io_cost()
   Device.write(1, [u8(7); 192])
   expect Device.now() == 112us and cost.writing.time_for(1, 3) == 112us

@@ -1,6 +1,6 @@
-import ./core/helpers { sample, small_disk }
 import ./device { Extent, Geometry }
 import ./sim_disk { SimDisk, Timing }
+import ./tests/helpers { sample, small_disk }
 
 // The headers take the first two blocks of region 0.
 with Device = small_disk(32)
@@ -61,7 +61,7 @@ test "an append that doesn't fit changes nothing, and fits after a removal"
 }
 
 // Makes a file of this many regions' worth of bytes, and puts them on the disk without a sync.
-fn save(edit fs: FileSystem, name: Str, regions: Int) {
+fn write_unsynced(edit fs: FileSystem, name: Str, regions: Int) {
   fs.create(name)
   fs.append(name, sample(256 * regions, regions))
   fs.write_buffers()
@@ -69,8 +69,8 @@ fn save(edit fs: FileSystem, name: Str, regions: Int) {
 
 test "a trim releases the empty regions in batches, and leaves the others" {
   var fs = FileSystem.format(Options { batch_regions: 2 })
-  save(edit fs, "gone", 5)
-  save(edit fs, "kept", 2)
+  write_unsynced(edit fs, "gone", 5)
+  write_unsynced(edit fs, "kept", 2)
   fs.remove("gone")
   expect Device.billed_count == 8 and fs.usage().idle_regions == 4
   fs.trim()
@@ -94,36 +94,33 @@ test "a trim also releases what the disk held before it was formatted" {
 }
 
 // Regions 1 to 10 are idle, and none is kept back.
-fn after_a_purge() -> FileSystem {
+fn with_ten_idle_regions() -> FileSystem {
   var fs = FileSystem.format(Options { batch_regions: 4, horizon: 0s })
-  save(edit fs, "old", 10)
+  write_unsynced(edit fs, "old", 10)
   fs.remove("old")
   fs
 }
 
 test "a break sends only what ends in time, so the next match isn't blocked" {
-  var fs = after_a_purge()
+  var fs = with_ten_idle_regions()
   fs.between_matches(70ms)
   fs.between_matches(70ms)
   expect fs.usage().discarding_regions == 6 and Device.meter.discards == 2
   Device.advance(70ms)
   expect fs.usage().discarding_regions == 0 and fs.usage().released_regions == 27
-  save(edit fs, "next", 1)
+  write_unsynced(edit fs, "next", 1)
   expect Device.billed_regions() == [0, 1, 2, 3, 4] and Device.meter.blocked == 0s
 }
 
 test "a break that's too short sends nothing" {
-  var fs = after_a_purge()
+  var fs = with_ten_idle_regions()
   fs.between_matches(each(-1s, 0s, 24ms))
   expect Device.meter.discards == 0
 }
 
 test "the time that a break's sync takes comes out of its gap"
-    with Device = SimDisk.new(
-      Geometry { block_size: 64, region_blocks: 4, region_count: 32 },
-      Timing { per_request: 10ms, per_block: 0s },
-    ) {
-  var fs = after_a_purge()
+    with Device = small_disk(32, Timing { per_request: 10ms, per_block: 0s }) {
+  var fs = with_ten_idle_regions()
   next_match = Device.now() + 80ms
   fs.between_matches(80ms)
 
@@ -134,9 +131,9 @@ test "the time that a break's sync takes comes out of its gap"
 }
 
 test "a match that starts early writes around the discards, and loses nothing to them" {
-  var fs = after_a_purge()
+  var fs = with_ten_idle_regions()
   fs.between_matches(1s)
-  save(edit fs, "early", each(2, 8, 14))
+  write_unsynced(edit fs, "early", each(2, 8, 14))
   size = fs.size_of("early") else 0
   fs.trim()
   expect fs.read("early") == sample(size, size / 256) and Device.billed_count == 1 + size / 256
@@ -145,7 +142,7 @@ test "a match that starts early writes around the discards, and loses nothing to
 test "regions that each match reuses aren't discarded until the server goes quiet" {
   var fs = FileSystem.format()
   for _ in 0..20 {
-    save(edit fs, "replay", 3)
+    write_unsynced(edit fs, "replay", 3)
     Device.advance(10m)
     fs.remove("replay")
     fs.between_matches(5s)
@@ -160,10 +157,10 @@ test "regions that each match reuses aren't discarded until the server goes quie
 
 test "after a large purge, only what the matches will need is kept back" {
   var fs = FileSystem.format()
-  save(edit fs, "archive", 12)
+  write_unsynced(edit fs, "archive", 12)
   fs.between_matches(5s)
   Device.advance(1h)
-  save(edit fs, "replay", 2)
+  write_unsynced(edit fs, "replay", 2)
   fs.remove("archive")
   fs.between_matches(5s)
   expect fs.usage().idle_regions == 2 and fs.usage().discarding_regions == 9
@@ -175,7 +172,7 @@ test "a mount finds what was synced, and carries on from there" {
   before.append("a", sample(100))
   before.sync()
   before.append("a", sample(500, 1))
-  save(edit before, "unsynced", 1)
+  write_unsynced(edit before, "unsynced", 1)
 
   var fs = FileSystem.mount()
   fs.append("a", sample(90, 2))
@@ -184,14 +181,14 @@ test "a mount finds what was synced, and carries on from there" {
 
 test "a synced file's blocks aren't reused until its removal is synced" {
   var fs = FileSystem.format()
-  save(edit fs, "a", 3)
+  write_unsynced(edit fs, "a", 3)
 
   // This leaves paid-for room, so that writing "b" has no reason to sync.
-  save(edit fs, "spare", 10)
+  write_unsynced(edit fs, "spare", 10)
   fs.remove("spare")
   fs.sync()
   fs.remove("a")
-  save(edit fs, "b", 4)
+  write_unsynced(edit fs, "b", 4)
   expect FileSystem.mount().read("a") == sample(768, 3)
 }
 
@@ -216,7 +213,7 @@ test "a disk that's full to the last byte can be emptied, down to its headers" {
 
 test "a trim doesn't leave the catalog in a region of its own, if another has room" {
   var fs = FileSystem.format()
-  save(edit fs, "a", 5)
+  write_unsynced(edit fs, "a", 5)
   fs.create("empty")
   fs.sync()
   fs.remove("a")
@@ -272,10 +269,7 @@ test "a break doesn't move the catalog if it has no time, or would be blocked" {
 }
 
 test "a break doesn't overrun its gap to move the catalog, if its sync took over half"
-    with Device = SimDisk.new(
-      Geometry { block_size: 64, region_blocks: 4, region_count: 32 },
-      Timing { per_request: 10ms, per_block: 0s },
-    ) {
+    with Device = small_disk(32, Timing { per_request: 10ms, per_block: 0s }) {
   var fs = with_a_hole_in_each_region(Options {})
   fs.remove("old")
 
@@ -286,7 +280,7 @@ test "a break doesn't overrun its gap to move the catalog, if its sync took over
 }
 
 test "a break with nothing to sync moves the catalog just if that ends within its gap"
-    with Device = SimDisk.new(Geometry { block_size: 64, region_blocks: 4, region_count: 32 }) {
+    with Device = small_disk(32, Timing {}) {
   var fs = with_a_hole_in_each_region(Options {})
   fs.remove("old")
   fs.sync()
@@ -299,7 +293,7 @@ test "a break with nothing to sync moves the catalog just if that ends within it
 }
 
 test "a break doesn't move the catalog in time that an empty region's discard needs"
-    with Device = SimDisk.new(Geometry { block_size: 64, region_blocks: 4, region_count: 32 }) {
+    with Device = small_disk(32, Timing {}) {
   var fs = with_a_hole_in_each_region(Options { horizon: 0s })
   fs.remove("old")
   fs.sync()
@@ -312,7 +306,7 @@ test "a break doesn't move the catalog in time that an empty region's discard ne
 test "a new file isn't scattered among the blocks of one that has just been removed" {
   var fs = with_a_hole_in_each_region(Options { buffer_bytes: each(0, 1000) })
   for name in fs.names() { fs.remove(name) }
-  save(edit fs, "new", 1)
+  write_unsynced(edit fs, "new", 1)
   fs.trim()
 
   // The headers, the file and the catalog take seven or eight blocks.
@@ -363,7 +357,7 @@ test "a catalog with a good checksum and a wrong number is refused, or else can 
 
 test "after a change fails, nothing more is done until the disk is mounted again" {
   var fs = FileSystem.format()
-  save(edit fs, "a", 1)
+  write_unsynced(edit fs, "a", 1)
   Device.fail_after(0)
   expect fs.sync() fails DeviceError { .. }
   Device.recover()
@@ -383,7 +377,7 @@ test "after a change fails, nothing more is done until the disk is mounted again
 
 test "a failed read can be tried again" {
   var fs = FileSystem.format()
-  save(edit fs, "a", 1)
+  write_unsynced(edit fs, "a", 1)
   fs.sync()
   Device.fail_after(0)
   expect fs.read("a") fails DeviceError { .. }
@@ -393,9 +387,9 @@ test "a failed read can be tried again" {
 
 test "a power cut at any request of a break leaves the files from before it or after it" {
   var fs = FileSystem.format(Options { batch_regions: 2, horizon: 0s })
-  save(edit fs, "old", 5)
+  write_unsynced(edit fs, "old", 5)
   fs.sync()
-  save(edit fs, "new", 3)
+  write_unsynced(edit fs, "new", 3)
   fs.remove("old")
   Device.fail_after(each(0..16))
   var is_synced = true
@@ -435,23 +429,23 @@ test "a file that's removed before it's written out is never billed" {
 
 test "a removed file's blocks are reused before another region is billed, with no call to sync" {
   var fs = FileSystem.format()
-  save(edit fs, "a", 5)
+  write_unsynced(edit fs, "a", 5)
   fs.sync()
   billed = Device.billed_regions()
   fs.remove("a")
-  save(edit fs, "b", 5)
+  write_unsynced(edit fs, "b", 5)
   expect Device.billed_regions() == billed
 }
 
 test "a disk that has grown can be mounted, and its new room used" {
   var before = FileSystem.format(), image = [u8(0); 8192]
-  save(edit before, "a", 5)
+  write_unsynced(edit before, "a", 5)
   before.sync()
   Device.read(0, edit image)
   with Device = small_disk(128) {
     Device.write(0, image)
     var fs = FileSystem.mount()
-    save(edit fs, "b", 50)
+    write_unsynced(edit fs, "b", 50)
     expect fs.read("a") == sample(1280, 5) and fs.read("b") == sample(12_800, 50)
   }
 }
@@ -487,7 +481,7 @@ test "a disk that has been emptied takes as large a file as a new one" {
 // The file system can't tell whether the device got a discard that failed. If it carried on, it
 // could take an earlier one for finished, and write to its regions.
 test "a failure at any request of a break or a trim stops the file system" {
-  var fs = after_a_purge()
+  var fs = with_ten_idle_regions()
   fs.sync()
 
   // There are three discards, and a trim waits for each.
@@ -505,7 +499,7 @@ test "a failure at any request of a break or a trim stops the file system" {
 
 test "what a disk already held isn't recent growth, so a mount keeps no regions back" {
   var before = FileSystem.format()
-  save(edit before, "archive", 10)
+  write_unsynced(edit before, "archive", 10)
   before.sync()
 
   var fs = FileSystem.mount()
@@ -528,7 +522,7 @@ test "smaller batches shorten an early match's longest wait, but block it for lo
     with Device = small_disk(512) {
   (batch_regions, longest_wait, all_waits) = each((16, 100ms, 951ms), (1, 25ms, 3649ms))
   var fs = FileSystem.format(Options { batch_regions, horizon: 0s, buffer_bytes: 0 })
-  save(edit fs, "old", 152)
+  write_unsynced(edit fs, "old", 152)
   fs.remove("old")
   fs.between_matches(20s)
   expect fs.usage().discarding_regions == 152
@@ -560,7 +554,7 @@ test "the whole buffer can be used again, each time that it has been written out
 test "a disk is refused if it has no room for another catalog, since it could never be emptied" {
   // The headers, the file and the catalog take 23 blocks.
   var before = FileSystem.format(), image = [u8(0); 23 * 64]
-  save(edit before, "a", 5)
+  write_unsynced(edit before, "a", 5)
   before.sync()
   Device.read(0, edit image)
   region_count = each(23, 24)
@@ -598,11 +592,11 @@ test "a mount uses the options that it's given" {
 
 test "growth is counted from a break, so refilling what a purge freed keeps nothing back" {
   var fs = FileSystem.format()
-  save(edit fs, "archive", 12)
+  write_unsynced(edit fs, "archive", 12)
   fs.between_matches(5s)
   Device.advance(1h)
   fs.remove("archive")
-  save(edit fs, "replay", 5)
+  write_unsynced(edit fs, "replay", 5)
   fs.remove("replay")
   fs.between_matches(5s)
   expect fs.usage().idle_regions == 0

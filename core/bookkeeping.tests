@@ -1,5 +1,5 @@
 import random
-import ./helpers { sample, small_disk }
+import ../tests/helpers { sample, small_disk }
 
 with Device = small_disk(8)
 

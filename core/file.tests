@@ -1,8 +1,6 @@
-import ./helpers { sample, small_disk }
+import ../tests/helpers { extent, sample, small_disk }
 
 with Device = small_disk(8)
-
-fn extent(first: Int, end: Int) -> Extent { Extent { first, end } }
 
 // A file whose last block is ten bytes short.
 fn file_at(edit volume: Volume, extents: [Extent]) -> File {

@@ -1,7 +1,7 @@
 import random
 import ../device { Device, Extent, Geometry }
 import ../sim_disk { SimDisk }
-import ./helpers { sample }
+import ../tests/helpers { sample }
 import ./volume { Volume }
 
 test "it foretells the runs of new blocks, and a save's time to within one request" (seed: u32)

@@ -1,6 +1,6 @@
-const shape = Geometry { block_size: 64, region_blocks: 4, region_count: 5 }
+import ../tests/helpers { extent }
 
-fn extent(first: Int, end: Int) -> Extent { Extent { first, end } }
+const shape = Geometry { block_size: 64, region_blocks: 4, region_count: 5 }
 
 test "the fullest region is filled first, then an idle one, and then a released one" {
   var space = Space.new(shape, index => index == 3)

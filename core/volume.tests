@@ -1,4 +1,4 @@
-import ./helpers { small_disk }
+import ../tests/helpers { small_disk }
 
 with Device = small_disk(4)
 

@@ -6,13 +6,14 @@ import tasks { Limits }
 import ../device { Device, Geometry }
 import ../sim_disk { SimDisk }
 import ../thinfs { FileSystem, Options }
+import ./helpers { large_disk }
 
 // It's about as likely to have any number of bits, up to this many.
 fn random_size(edit rng: random.Rng, bits: Int) -> Size { 1 + rng.below(2 << rng.below(bits)) }
 
 // Copying a buffer allocates, so this counts the copying without a clock.
 test "any mix of appends and cuts copies only a few times what was appended" (seed: u32)
-    with Device = SimDisk.new(Geometry { region_count: 256 }) {
+    with Device = large_disk() {
   var rng = random.new(seed), fs = FileSystem.format(Options { buffer_bytes: 64 << 20 })
   fs.create("a")
   bytes = List.filled(1 << 18, u8(7))
@@ -33,7 +34,7 @@ test "any mix of appends and cuts copies only a few times what was appended" (se
 
 // Each file ends up with under 100 bytes, after one cut or many, and none of them is written out.
 fn cut_files_down(seed: Int) {
-  var rng = random.new(seed), disk = SimDisk.new(Geometry { region_count: 256 })
+  var rng = random.new(seed), disk = large_disk()
   bytes = List.filled(50_000, u8(7))
   longest_cut = 200 + random_size(edit rng, 20)
   with Device = edit disk {

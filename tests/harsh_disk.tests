@@ -5,6 +5,7 @@
 import random { Rng }
 import ../device { Device, DeviceError, DiscardCost, Extent, Geometry, IoCost }
 import ../thinfs { FileSystem, Options, Problem }
+import ./helpers { Files, files_in }
 
 type HarshDisk {
   shape: Geometry,
@@ -90,8 +91,6 @@ HarshDisk is Device {
   }
 }
 
-type Files = Map<Text, List<u8>>
-
 // Makes one random call. `durable` is what a mount may find, since any call may sync first.
 fn take_step(edit fs: FileSystem, edit files: Files, edit durable: List<Files>, edit rng: Rng) {
   durable.push_unique(files)
@@ -127,8 +126,6 @@ fn take_step(edit fs: FileSystem, edit files: Files, edit durable: List<Files>, 
     }
   }
 }
-
-fn files_in(fs: FileSystem) -> Files { Map.of(fs.names(), name => (name, fs.read(name))) }
 
 test "files survive a harsh device, of any small shape" (seed: u32) {
   var rng = random.new(seed)

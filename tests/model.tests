@@ -3,14 +3,12 @@
 // and at a write to a block whose discard is in flight. The watcher checks where new blocks go.
 
 import random { Rng }
-import ../core/helpers { sample }
 import ../device { Device, DeviceError, Geometry }
 import ../sim_disk { SimDisk, Timing }
 import ../thinfs { FileSystem, Options, Problem }
+import ./helpers { Files, files_after_a_mount, files_in, sample }
 import ./on_disk
 import ./watcher { Watcher }
-
-type Files = Map<Text, List<u8>>
 
 type Step =
   | create(Text)
@@ -142,19 +140,11 @@ fn had_time_to_save(deadline: Duration, disk: SimDisk) -> Bool {
 }
 
 // Reads a copy of the disk once its discards have all taken effect. The real one keeps them.
-fn files_in(fs: FileSystem, disk: SimDisk) -> Files {
+fn files_after_discards(fs: FileSystem, disk: SimDisk) -> Files {
   var later = copy disk
   later.recover()
   later.advance(1h)
-  with Device = edit later { Map.of(fs.names(), name => (name, fs.read(name))) }
-}
-
-// What a mount would find, if every write so far had reached the disk.
-fn files_after_a_crash(disk: SimDisk) -> Files {
-  var same = copy disk
-  same.recover()
-  fs = with Device = edit same { FileSystem.mount() }
-  files_in(fs, same)
+  with Device = edit later { files_in(fs) }
 }
 
 // Expects that there's no room for these blocks and bytes of catalog, by the rule in NOTES.md.
@@ -245,14 +235,14 @@ test "it agrees with a Map, and keeps the rules" (seed: u32) {
       may_be_refusal = step is :append(_, _) and model.watcher.has_failed_in_unreadable_region
       if not may_be_refusal { expect_stopped(edit fs, disk) }
       fs = restart(edit disk, edit rng, options)
-      files = files_in(fs, disk)
+      files = files_after_discards(fs, disk)
       expect model.durable.has(files)
       model = Model { files, durable: [files], watcher: Watcher.new(disk) }
       continue
     }
 
-    expect files_in(fs, disk) == model.files
-    if step is :append(_, _) { expect model.durable.has(files_after_a_crash(disk)) }
+    expect files_after_discards(fs, disk) == model.files
+    if step is :append(_, _) { expect model.durable.has(files_after_a_mount(disk)) }
     usage = with Device = edit disk { fs.usage() }
     expect usage == model.watcher.usage(disk)
     if step is :sync | :between_matches(_) | :trim | :pack { expect_no_wasted_move(disk) }

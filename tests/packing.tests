@@ -2,10 +2,10 @@
 // its bill and its clock.
 
 import random { Rng }
-import ../core/helpers { sample }
 import ../device { Device, DeviceError, DiscardCost, Geometry }
 import ../sim_disk { SimDisk, Timing }
 import ../thinfs { FileSystem, Options, Problem }
+import ./helpers { files_after_a_mount, sample }
 import ./on_disk { Synced }
 
 type Server {
@@ -19,7 +19,7 @@ type Server {
 
 // Records files side by side, often until the disk is full, and removes or shortens some. The same
 // seed gives the same server, so that two calls can be compared.
-fn after_a_purge(seed: Int, pack_percent: thinfs.Percent, per_region: Duration = 5ms) -> Server {
+fn random_server(seed: Int, pack_percent: thinfs.Percent, per_region: Duration = 5ms) -> Server {
   var rng = random.new(seed)
   region_blocks = [2, 5, 16, 32][rng.below(4)]
   shape = Geometry { block_size: 64, region_blocks, region_count: rng.between(6, 40) }
@@ -37,7 +37,7 @@ fn after_a_purge(seed: Int, pack_percent: thinfs.Percent, per_region: Duration =
   var disk = SimDisk.new(shape, timing)
   var fs = with Device = edit disk { FileSystem.format(options) }
   with Device = edit disk {
-    record_side_by_side(edit fs, edit rng, shape)
+    record_at_random(edit fs, edit rng, shape)
     fs.sync()
 
     // What it grows by after this mount is kept back.
@@ -55,7 +55,7 @@ fn after_a_purge(seed: Int, pack_percent: thinfs.Percent, per_region: Duration =
   Server { disk, fs, options }
 }
 
-fn record_side_by_side(edit fs: FileSystem, edit rng: Rng, shape: Geometry) {
+fn record_at_random(edit fs: FileSystem, edit rng: Rng, shape: Geometry) {
   files = min(rng.between(2, 8), shape.block_count() / 6)
   longest = shape.region_bytes() / [1, 2, 4][rng.below(3)] + 64
   for file in 0..files { fs.create("{file}") }
@@ -68,15 +68,6 @@ fn Server.synced(self) -> Synced { on_disk.last_synced(on_disk.image_of(@disk)) 
 
 fn Server.moved_blocks(edit self) -> Int {
   with Device = edit @disk { @fs.usage().moved_blocks }
-}
-
-// What a mount would find.
-fn Server.files(self) -> Map<Text, List<u8>> {
-  var same = copy @disk
-  with Device = edit same {
-    fs = FileSystem.mount()
-    Map.of(fs.names(), name => (name, fs.read(name)))
-  }
 }
 
 // Checks each round of packing, from the disk before and after it.
@@ -196,10 +187,11 @@ fn Server.expect_can_be_emptied(edit self) {
 test "a full pack pays, comes within a region of the fewest, and leaves room to remove files" (
   seed: u32,
 ) {
-  var packed = after_a_purge(seed, 0), trimmed = after_a_purge(seed, 0)
+  var packed = random_server(seed, 0), trimmed = random_server(seed, 0)
   packed.pack()
   with Device = edit trimmed.disk { trimmed.fs.trim() }
-  expect packed.files() == trimmed.files() and trimmed.moved_blocks() == 0
+  expect files_after_a_mount(packed.disk) == files_after_a_mount(trimmed.disk)
+  expect trimmed.moved_blocks() == 0
   expect packed.disk.billed_count <= packed.most_regions()
   expect packed.disk.billed_count + Int(packed.moved_blocks() > 0) <= trimmed.disk.billed_count
 
@@ -211,11 +203,12 @@ test "a full pack pays, comes within a region of the fewest, and leaves room to 
 
 test "a break that packs ends in time, and pays" (seed: u32) {
   var rng = random.new(Int(seed) + 1)
-  var packed = after_a_purge(seed, [30, 50, 100][rng.below(3)]), plain = after_a_purge(seed, 0)
+  var packed = random_server(seed, [30, 50, 100][rng.below(3)]), plain = random_server(seed, 0)
   gap = rng.below([40_000, 150_000, 1_000_000][rng.below(3)]) * 1us
   packed.take_break(gap)
   plain.take_break(gap)
-  expect packed.files() == plain.files() and plain.moved_blocks() == 0
+  expect files_after_a_mount(packed.disk) == files_after_a_mount(plain.disk)
+  expect plain.moved_blocks() == 0
   if packed.moved_blocks() > 0 {
     expect packed.disk.billed_count < plain.disk.billed_count
   } else {
@@ -224,7 +217,7 @@ test "a break that packs ends in time, and pays" (seed: u32) {
 }
 
 test "a long break at 100% packs as tightly as a full pack has to" (seed: u32) {
-  var server = after_a_purge(seed, 100)
+  var server = random_server(seed, 100)
   server.fs = with Device = edit server.disk { FileSystem.mount(server.options) }
   server.take_break(1h)
   expect server.disk.billed_count <= server.most_regions()
@@ -245,19 +238,19 @@ fn Server.blocks_of_files(self) -> Map<Text, List<List<u8>?>> {
     fs = FileSystem.mount()
     Map.of(fs.names(), name => {
       size = fs.size_of(name) else panic("the file was just listed")
-      (name, List.filled_by(size.ceil_div(64), block => read_block(fs, name, block)))
+      (name, List.filled_by(size.ceil_div(64), block => read_file_block(fs, name, block)))
     })
   }
 }
 
-fn read_block(fs: FileSystem, name: Str, block: Int) -> List<u8>? {
+fn read_file_block(fs: FileSystem, name: Str, block: Int) -> List<u8>? {
   fs.read(name, block * 64, 64) catch DeviceError(_) { return none }
 }
 
 test "whichever blocks are unreadable, packing loses no others, and empties the other regions" (
   seed: u32,
 ) {
-  var rng = random.new(Int(seed) + 1), server = after_a_purge(seed, 100)
+  var rng = random.new(Int(seed) + 1), server = random_server(seed, 100)
   server.spoil_blocks(edit rng)
   blocks = server.blocks_of_files()
   if rng.chance(0.5) { server.take_break(rng.below(200) * 1ms) }
@@ -274,7 +267,7 @@ test "whichever blocks are unreadable, packing loses no others, and empties the 
 }
 
 fn moved_in_break(seed: Int, gap: Duration) -> Int {
-  var server = after_a_purge(seed, 100, per_region: 0s)
+  var server = random_server(seed, 100, per_region: 0s)
   with Device = edit server.disk { server.fs.between_matches(gap) }
   server.moved_blocks()
 }
@@ -289,7 +282,7 @@ test "a break that only just fits still ends in time, whichever blocks are unrea
     if moved_in_break(seed, tried) < moved { too_short = tried } else { gap = tried }
   }
 
-  var server = after_a_purge(seed, 100, per_region: 0s)
+  var server = random_server(seed, 100, per_region: 0s)
   server.spoil_blocks(edit rng)
   server.take_break(gap)
 }
@@ -297,7 +290,7 @@ test "a break that only just fits still ends in time, whichever blocks are unrea
 test "no change to any file is stopped by the blocks in a region that packing couldn't read" (
   seed: u32,
 ) {
-  var rng = random.new(Int(seed) + 1), server = after_a_purge(seed, 100)
+  var rng = random.new(Int(seed) + 1), server = random_server(seed, 100)
   server.spoil_blocks(edit rng)
   server.pack()
   shape = server.disk.shape
@@ -311,7 +304,7 @@ test "no change to any file is stopped by the blocks in a region that packing co
       var size = server.fs.size_of(name) else panic("the file was just listed")
       if rng.chance(0.5) { size = rng.below(size + 1) }
       server.fs.shorten(name, size)
-      if size % 64 != 0 and read_block(server.fs, name, size / 64) is none {
+      if size % 64 != 0 and read_file_block(server.fs, name, size / 64) is none {
         expect server.fs.append(name, "more") fails DeviceError { .. }
         expect server.fs.size_of(name) == size
       } else {

@@ -1,9 +1,9 @@
 // Tries each of packing's limits from both sides, on a disk whose regions have eight blocks.
 
-import ../core/helpers { sample }
 import ../device { Device, DeviceError, DiscardCost, Geometry, IoCost, TransferCost }
 import ../sim_disk { SimDisk, Timing }
 import ../thinfs { FileSystem, Options, Problem }
+import ./helpers { sample }
 
 const block_size = 1024
 const shape = Geometry { block_size, region_blocks: 8, region_count: 32 }

@@ -1,50 +1,18 @@
 // Packs what survives a purge, on a disk of 256 regions of 4 MiB with the default timing.
 
-import ../core/helpers { sample }
-import ../device { Device, DeviceError, Geometry }
-import ../sim_disk { SimDisk }
+import ../device { Device }
 import ../thinfs { FileSystem, Options }
-
-pub const shape = Geometry { block_size: 4096, region_blocks: 1024, region_count: 256 }
-
-with Device = SimDisk.new(shape)
-
-// It has 1 MiB, and no two blocks of any replays are the same.
-pub fn replay(number: Int) -> List<u8> {
-  var bytes = List.filled(1 << 20, u8(1 + number % 255))
-  for block in 0..256 { bytes.store_le64(block * 4096, u64(number * 256 + block)) }
-  bytes
+import ./helpers { large_disk, sample }
+import ./purge_helpers {
+  Packing, expect_replays, fail_each_request, keep_only, survives_purge, with_400_replays,
+  with_purged_replays,
 }
 
-pub fn with_400_replays() -> FileSystem {
-  var fs = FileSystem.format()
-  for number in 0..400 {
-    fs.create("{number}")
-    fs.append("{number}", replay(number))
-  }
-
-  fs.sync()
-  fs
-}
-
-pub fn survives_purge(number: Int) -> Bool { number % 10 == 0 }
-
-pub fn keep_only(edit fs: FileSystem, is_kept: fn(Int) -> Bool) {
-  for number in 0..400 {
-    if not is_kept(number) { fs.remove("{number}") }
-  }
-}
+with Device = large_disk()
 
 fn purge_and_trim(is_kept: fn(Int) -> Bool) {
-  var fs = with_400_replays()
-  keep_only(edit fs, is_kept)
+  var fs = with_purged_replays(is_kept)
   fs.trim()
-}
-
-pub fn expect_replays(fs: FileSystem, is_kept: fn(Int) -> Bool) {
-  kept = List.filled_by(400, number => number).filter(number => is_kept(number))
-  expect fs.names() == kept.map(number => "{number}").sorted()
-  expect kept.all(number => fs.read("{number}") == replay(number))
 }
 
 // Takes a break, and returns what's left of its gap.
@@ -170,34 +138,18 @@ test "a file that's scattered over 70 regions is packed, and can then be appende
 
 test "a full pack or a break that fails at any request loses nothing, and can be made up for" {
   set_time_limit(300s)
-  is_break = each(false, true)
-  var purged = SimDisk.new(shape)
+  var purged = large_disk()
   with Device = edit purged { purge_and_trim(survives_purge) }
-
-  var requests = 0
-  loop {
-    var disk = copy purged
-    var fs = with Device = edit disk { FileSystem.mount() }
-    disk.fail_after(requests)
-    var has_failed = false
+  requests = fail_each_request(purged, each(Packing.all), disk => {
     with Device = edit disk {
-      (if is_break { fs.between_matches(20s) } else { fs.pack() }) catch _ { has_failed = true }
-    }
-
-    if not has_failed { break }
-
-    disk.cut_power(requests)
-    with Device = edit disk {
-      expect fs.sync() fails DeviceError { .. }
-      var again = FileSystem.mount()
-      expect_replays(again, survives_purge)
-      again.pack()
-      expect_replays(again, survives_purge)
+      var fs = FileSystem.mount()
+      expect_replays(fs, survives_purge)
+      fs.pack()
+      expect_replays(fs, survives_purge)
     }
 
     expect disk.billed_count is 11 | 12
-    requests += 1
-  }
+  })
 
   // At least 28 replays were read and written.
   expect requests > 56

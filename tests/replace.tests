@@ -1,11 +1,10 @@
 // Replaces a replay in both of the ways that README.md describes.
 
-import ../device { Device, DeviceError, Geometry }
-import ../sim_disk { SimDisk }
+import ../device { Device, DeviceError }
 import ../thinfs { FileSystem }
-import ./shorten { mib, replay, with_synced, write }
+import ./helpers { large_disk, mib, replay, with_synced, write }
 
-with Device = SimDisk.new(Geometry { region_count: 256 })
+with Device = large_disk()
 
 test "a file that's removed and written again can be left empty, since an append may sync" {
   var fs = with_synced(replay(8 * mib))

@@ -1,33 +1,11 @@
 // Shortens replays, on a disk of 256 regions of 4 MiB with the default timing.
 
-import ../core/helpers { sample }
 import ../device { Device, DeviceError, Geometry }
 import ../sim_disk { SimDisk }
 import ../thinfs { FileSystem, Options, Problem }
+import ./helpers { large_disk, mib, replay, sample, with_synced, write }
 
-pub const mib = 1 << 20
-
-with Device = SimDisk.new(Geometry { region_count: 256 })
-
-// No two blocks of any replays are the same, and a shorter one is the start of a longer one.
-pub fn replay(size: Int, number: Int = 0) -> List<u8> {
-  var bytes = List.filled(size, u8(1 + number))
-  for at in 0..size by 4096 { bytes.store_le64(at, u64(at)) }
-  bytes
-}
-
-pub fn write(edit fs: FileSystem, name: Str, bytes: [u8]) {
-  fs.create(name)
-  fs.append(name, bytes)
-}
-
-// A new file system, with these bytes synced in the file "a".
-pub fn with_synced(bytes: [u8], options: Options = Options {}) -> FileSystem {
-  var fs = FileSystem.format(options)
-  write(edit fs, "a", bytes)
-  fs.sync()
-  fs
-}
+with Device = large_disk()
 
 // Appends a block at a time to "a" until the disk is full, syncs, and returns what fitted.
 fn fill_disk(edit fs: FileSystem) -> List<u8> {

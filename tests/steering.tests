@@ -1,14 +1,14 @@
 // Checks that a new file doesn't keep billed the regions that a removal has just emptied.
 
 import random { Rng }
-import ../core/helpers { sample }
 import ../device { Device, Geometry }
 import ../sim_disk { SimDisk }
 import ../thinfs { FileSystem, Options }
+import ./helpers { sample }
 import ./on_disk { Synced, regions_of }
 
 // Records files side by side, each at its own rate, and removes one to leave holes.
-fn record_side_by_side(edit fs: FileSystem, edit rng: Rng) {
+fn record_and_leave_holes(edit fs: FileSystem, edit rng: Rng) {
   rates = List.filled_by(rng.between(2, 4), _ => rng.between(30, 400))
   for file in 0..rates.size { fs.create("{file}") }
   for _ in 0..20 {
@@ -37,7 +37,7 @@ test "a file that's written after a removal adds no more regions than its size n
   options = Options { buffer_bytes: [0, 300, 1000][rng.below(3)] }
   var disk = SimDisk.new(shape)
   var fs = with Device = edit disk { FileSystem.format(options) }
-  with Device = edit disk { record_side_by_side(edit fs, edit rng) }
+  with Device = edit disk { record_and_leave_holes(edit fs, edit rng) }
 
   removed = fs.names().filter(_ => rng.chance(0.8))
   (before, kept) = (synced_without([], disk), synced_without(removed, disk))

@@ -1,60 +1,59 @@
 // Makes blocks unreadable after a purge, on a disk of 256 regions of 4 MiB with the default timing.
 
 import ../device { Device, DeviceError }
-import ../sim_disk { SimDisk }
 import ../thinfs { FileSystem }
-import ./purge { expect_replays, keep_only, replay, shape, survives_purge, with_400_replays }
+import ./helpers { large_disk, mib, replay, write }
+import ./purge_helpers {
+  Packing, expect_replays, fail_each_request, pack_by, survives_purge, with_purged_replays,
+}
 
 // Replay 200 has five blocks before this one.
 const bad_block = 51_207
 const bad_offset = 5 * 4096
 
-with Device = SimDisk.new(shape)
+with Device = large_disk()
 
-fn after_the_purge() -> FileSystem {
-  var fs = with_400_replays()
-  keep_only(edit fs, survives_purge)
+fn purge_and_mount() -> FileSystem {
+  var fs = with_purged_replays(survives_purge)
   fs.sync()
   FileSystem.mount()
 }
 
 fn expect_only_the_bad_block_lost(fs: FileSystem) {
   for number in 0..400 by 10 {
-    if number != 200 { expect fs.read("{number}") == replay(number) }
+    if number != 200 { expect fs.read("{number}") == replay(mib, number) }
   }
 
   expect fs.read("200") fails DeviceError { reason: "a block can't be read" }
-  expect fs.read("200", 0, bad_offset) == replay(200)[..bad_offset]
-  expect fs.read("200", bad_offset + 4096) == replay(200)[bad_offset + 4096..]
+  expect fs.read("200", 0, bad_offset) == replay(mib, 200)[..bad_offset]
+  expect fs.read("200", bad_offset + 4096) == replay(mib, 200)[bad_offset + 4096..]
 }
 
 test "a break or a full pack goes on past an unreadable block, and so does recording" {
   set_time_limit(120s)
-  var fs = after_the_purge()
+  var fs = purge_and_mount()
   Device.make_unreadable(bad_block)
-  if each(true, false) { fs.between_matches(20s) } else { fs.pack() }
+  pack_by(edit fs, each(Packing.all))
   Device.advance(20s)
   expect Device.billed_count <= 13 and fs.usage().unreadable_regions == 1
 
   fs.between_matches(20s)
   expect Device.meter.failed_reads == 1
-  fs.create("new")
-  fs.append("new", replay(400))
+  write(edit fs, "new", replay(mib, 400))
   fs.sync()
   expect_only_the_bad_block_lost(fs)
 
   fs = FileSystem.mount()
   expect_only_the_bad_block_lost(fs)
-  expect fs.read("new") == replay(400)
+  expect fs.read("new") == replay(mib, 400)
 }
 
 test "once the damaged replay is removed, a full pack is as tight as ever" {
   set_time_limit(120s)
-  var fs = after_the_purge()
+  var fs = purge_and_mount()
   Device.make_unreadable(bad_block)
   fs.pack()
-  fs.create("new")
-  fs.append("new", replay(400))
+  write(edit fs, "new", replay(mib, 400))
   fs.remove("200")
   fs.sync()
 
@@ -65,32 +64,16 @@ test "once the damaged replay is removed, a full pack is as tight as ever" {
 
 test "a break that meets an unreadable block, and fails at any request, loses nothing more" {
   set_time_limit(300s)
-  var purged = SimDisk.new(shape)
-  with Device = edit purged { _ = after_the_purge() }
+  var purged = large_disk()
+  with Device = edit purged { _ = purge_and_mount() }
   purged.make_unreadable(bad_block)
-
-  var requests = 0
-  loop {
-    var disk = copy purged
-    var fs = with Device = edit disk { FileSystem.mount() }
-    disk.fail_after(requests)
-    var has_failed = false
+  requests = fail_each_request(purged, :long_break, disk => {
     with Device = edit disk {
-      fs.between_matches(20s) catch _ { has_failed = true }
+      fs = FileSystem.mount()
+      expect fs.names().size == 40
+      expect_only_the_bad_block_lost(fs)
     }
-
-    if not has_failed { break }
-
-    disk.cut_power(requests)
-    with Device = edit disk {
-      expect fs.sync() fails DeviceError { reason: "a simulated failure" }
-      again = FileSystem.mount()
-      expect again.names().size == 40
-      expect_only_the_bad_block_lost(again)
-    }
-
-    requests += 1
-  }
+  })
 
   // At least 27 replays were read and written.
   expect requests > 54
@@ -98,7 +81,7 @@ test "a break that meets an unreadable block, and fails at any request, loses no
 
 test "an append to a block that packing can't read is refused, and stops nothing" {
   set_time_limit(120s)
-  var fs = after_the_purge()
+  var fs = purge_and_mount()
   Device.make_unreadable(bad_block)
   fs.pack()
   fs.shorten("200", bad_offset + 10)
@@ -117,7 +100,7 @@ test "an append to a block that packing can't read is refused, and stops nothing
 
 test "one unreadable header doesn't fail a mount, unless the other is lost too" {
   set_time_limit(120s)
-  _ = after_the_purge()
+  _ = purge_and_mount()
   for header in [0, 1] {
     Device.make_unreadable(header)
     expect_replays(FileSystem.mount(), survives_purge)

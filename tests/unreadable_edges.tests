@@ -1,15 +1,13 @@
 // Makes one block of a small, known layout unreadable, on a disk of 256 regions of 4 MiB with the
 // default timing.
 
-import ../core/helpers { sample }
-import ../device { Device, DeviceError, Geometry }
-import ../sim_disk { SimDisk }
+import ../device { Device, DeviceError }
 import ../thinfs { FileSystem, Options }
-import ./shorten { mib, replay, with_synced, write }
+import ./helpers { large_disk, mib, replay, sample, with_synced, write }
 
 const block_size = 4096
 
-with Device = SimDisk.new(Geometry { region_count: 256 })
+with Device = large_disk()
 
 // The file "a" is in blocks 2 to 4, and the catalog is in block 5.
 fn with_three_blocks() -> FileSystem { with_synced(sample(10_000)) }
