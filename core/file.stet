@@ -380,8 +380,9 @@ pub fn split_by_region(extent: Extent, shape: Geometry) -> List<Extent> {
   runs
 }
 
-pub fn File.has_blocks_to_move(self, space: Space) -> Bool {
-  @runs_by_region(space.shape).any(run => space.should_move(run.first))
+pub fn File.is_in_emptying_region(self, space: Space) -> Bool {
+  shape = space.shape
+  @runs_by_region(shape).any(run => space.regions[shape.region_of(run.first)].is_emptying)
 }
 
 // Copies its blocks out of the regions that are being emptied, at most `chunk` at a time, and
@@ -417,7 +418,7 @@ pub fn File.move_out(edit self, edit volume: Volume, chunk: Int) -> Int {
 
     invariant has_freed_nothing(volume, old volume)
 
-    if volume.space.should_move(run.first) {
+    if volume.space.regions[volume.space.shape.region_of(run.first)].is_emptying {
       moved += @move_run(edit volume, run, chunk)
     } else {
       @add_extent(run)
@@ -427,10 +428,15 @@ pub fn File.move_out(edit self, edit volume: Volume, chunk: Int) -> Int {
   moved
 }
 
-// Adds copies of a run's first blocks to the file, and then any that have to stay where they are.
-// It returns the number that were copied.
+// Adds a copy of one region's run to the file, and returns how many blocks it copied.
+//
+// This is where packing meets an unreadable block. It marks the region, so that no more of it is
+// read, and the file keeps the rest of the run where it is.
 fn File.move_run(edit self, edit volume: Volume, run: Extent, chunk: Int) -> Int {
+  require chunk > 0
   proved require volume.space.holds(run)
+  claim if succeeds { 0 <= result <= run.end - run.first }
+  claim before Volume.write(_, _, _) { last Device.read returned _ }
   claim before Volume.write(_, at, written) { are_free(old volume, at, written.size) }
   claim if succeeds {
     every block: Int {
@@ -442,42 +448,33 @@ fn File.move_run(edit self, edit volume: Volume, run: Extent, chunk: Int) -> Int
   claim if succeeds { has_freed_nothing(volume, old volume) }
   claim volume.space.shape == old volume.space.shape
 
-  copied = @add_copy(edit volume, run, chunk)
-  left = Extent { first: run.first + copied, end: run.end }
-  if copied > 0 { volume.retire(Extent { first: run.first, end: left.first }) }
-  if left.size() > 0 {
-    @add_extent(left)
-    volume.leave_behind(left)
-  }
-
-  copied
-}
-
-// Adds new blocks to the file, with the same bytes as this run's, and returns their number. It
-// stops short if a read fails, or has already failed in that region.
-fn File.add_copy(edit self, edit volume: Volume, run: Extent, chunk: Int) -> Int {
-  require chunk > 0, run.first < run.end
-  claim if succeeds { 0 <= result <= run.end - run.first }
-  claim before Volume.write(_, _, _) { last Device.read returned _ }
-  claim before Volume.write(_, at, written) { are_free(old volume, at, written.size) }
-  claim if succeeds { @has_kept_up(old self, volume, old volume) }
-  claim if succeeds { has_freed_nothing(volume, old volume) }
-  claim volume.space.shape == old volume.space.shape
-
-  if volume.space.unreadable.has(volume.space.shape.region_of(run.first)) { return 0 }
-
-  var first = run.first
-  while first < run.end {
+  region = volume.space.shape.region_of(run.first)
+  var next = run.first
+  while next < run.end and not volume.space.unreadable.has(region) {
     invariant @has_kept_up(old self, volume, old volume) and has_freed_nothing(volume, old volume)
 
-    blocks = min(chunk, run.end - first)
+    blocks = min(chunk, run.end - next)
     var bytes = List.filled(blocks * volume.space.shape.block_size, u8(0))
-    Device.read(first, edit bytes) catch _ { break }
+    Device.read(next, edit bytes) catch _ {
+      volume.mark_unreadable(region)
+      break
+    }
+
     @add_blocks(edit volume, bytes)
-    first += blocks
+    next += blocks
   }
 
-  first - run.first
+  (copied, staying) = (Extent { ..run, end: next }, Extent { ..run, first: next })
+  if copied.size() > 0 { volume.retire(copied) }
+  if staying.size() > 0 {
+    @add_extent(staying)
+
+    // The other runs and the catalog still have to go where they were rehearsed. Anywhere else they
+    // might be split into more pieces than there's time to write, or room to list.
+    volume.reserve(staying.size())
+  }
+
+  copied.size()
 }
 
 fn File.add_extent(edit self, extent: Extent) {

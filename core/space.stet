@@ -12,12 +12,11 @@ pub type Region {
   pub readonly state: State,
   pub readonly blocks: Blocks,
 
-  // How many of its live blocks are retired, and how many of those only because of `set_aside`.
+  // How many of its live blocks are retired, leaving out those that were only set aside.
   retired: Int = 0,
-  set_aside: Int = 0,
 
   // Whether packing is moving its files' blocks out.
-  is_emptying: Bool = false,
+  pub readonly is_emptying: Bool = false,
 }
   // A region that's released, or is being discarded, has no live block.
   claim @state == :billed or @blocks.is_empty()
@@ -32,7 +31,7 @@ fn Region.rank(self) -> u32 {
     :billed if @blocks.is_full() => 0
     :billed if @blocks.is_empty() => 2
     :billed if @is_emptying => 3
-    :billed => 4 + u32(@blocks.live - @retired + @set_aside)
+    :billed => 4 + u32(@blocks.live - @retired)
   }
 }
 
@@ -272,7 +271,7 @@ pub fn Space.allocate(edit self, wanted: Int) -> Extent? {
   region.state = :billed
   run = region.blocks.allocate(wanted)
   @finder.update(index, region)
-  @count_live(index, run.size())
+  @update_live_totals(index, run.size())
   run
 }
 
@@ -300,7 +299,7 @@ pub fn Space.occupy(edit self, extent: Extent) -> Bool {
     was_free = region.blocks.occupy(run)
     @finder.update(index, region)
     if not was_free { return false }
-    @count_live(index, run.size())
+    @update_live_totals(index, run.size())
   }
 
   true
@@ -324,60 +323,62 @@ pub fn Space.free(edit self, extent: Extent) {
     run = extent.overlap(region.blocks.whole)
     region.blocks.free(run)
     @finder.update(index, region)
-    @count_live(index, -run.size())
+    @update_live_totals(index, -run.size())
+    if @regions[index].blocks.live == 0 { @unreadable.swap_remove(index) }
   }
 }
 
-// Marks live blocks as no longer wanted. They stay live until `free_retired`.
+// Marks live blocks as no longer wanted. They stay live until `free_retired`, but no longer draw
+// new blocks to their regions.
 pub fn Space.retire(edit self, extent: Extent) {
   proved require @holds(extent)
   claim every block: Int {
     @held(block) == (old self).held(block) - Int(extent.has(block))
   }
 
-  @count_retired(extent, 1)
-  @retired.push(extent)
+  for index in @shape.region_of(extent.first)..=@shape.region_of(extent.end - 1) {
+    region = @regions[index]
+    @set_retired(index, region.retired + extent.overlap(region.blocks.whole).size())
+  }
+
+  @set_aside(extent)
 }
 
-// Retires blocks, but has their regions go on ranking as if they were staying.
+// Lists live blocks for `free_retired`. Until then, their regions rank as if they were staying.
 pub fn Space.set_aside(edit self, extent: Extent) {
   proved require @holds(extent)
   claim every block: Int {
     @held(block) == (old self).held(block) - Int(extent.has(block))
   }
 
-  for index in @shape.region_of(extent.first)..=@shape.region_of(extent.end - 1) {
-    edit region = @regions[index]
-    region.set_aside += extent.overlap(region.blocks.whole).size()
-  }
-
-  @retire(extent)
+  @retired.push(extent)
+  @retired_blocks += extent.size()
 }
 
 pub fn Space.free_retired(edit self) {
   claim @retired.is_empty()
   claim every block: Int { @held(block) == (old self).held(block) }
 
+  @retired_blocks = 0
   for at, extent in replace(edit @retired, []) {
     invariant every block: Int {
       @held(block) == (old self).held(block) + times_in((old @retired)[at..], block)
     }
 
-    @count_retired(extent, -1)
+    for index in @shape.region_of(extent.first)..=@shape.region_of(extent.end - 1) {
+      @set_retired(index, 0)
+    }
+
     @free(extent)
   }
 }
 
-fn Space.count_retired(edit self, extent: Extent, sign: Int) {
-  @retired_blocks += sign * extent.size()
-  for index in @shape.region_of(extent.first)..=@shape.region_of(extent.end - 1) {
-    edit region = @regions[index]
-    @draining_room -= room_if_draining(@shape, region.blocks.live, region.retired)
-    region.retired += sign * extent.overlap(region.blocks.whole).size()
-    if region.retired == 0 { region.set_aside = 0 }
-    @draining_room += room_if_draining(@shape, region.blocks.live, region.retired)
-    @finder.update(index, region)
-  }
+fn Space.set_retired(edit self, index: Int, retired: Int) {
+  edit region = @regions[index]
+  @draining_room -= room_if_draining(@shape, region.blocks.live, region.retired)
+  @draining_room += room_if_draining(@shape, region.blocks.live, retired)
+  region.retired = retired
+  @finder.update(index, region)
 }
 
 // While regions are being emptied, they rank below the other partly used ones.
@@ -388,8 +389,7 @@ pub fn Space.set_emptying(edit self, regions: [Int], is_emptying: Bool) {
   }
 }
 
-pub fn Space.should_move(self, block: Int) -> Bool { @regions[@shape.region_of(block)].is_emptying }
-
+// The mark lasts until `free` empties the region.
 pub fn Space.mark_unreadable(edit self, index: Int) { @unreadable.add(index) }
 
 // Keeps an idle region from being used, until `finish_discard`.
@@ -423,15 +423,14 @@ pub fn Space.finish_discard(edit self, index: Int) {
   @finder.update(index, @regions[index])
 }
 
-// Updates the totals, after a region has gained `added` live blocks.
-fn Space.count_live(edit self, index: Int, added: Int) {
+// Call this after a region has gained `added` live blocks.
+fn Space.update_live_totals(edit self, index: Int, added: Int) {
   (live, retired) = (@regions[index].blocks.live, @regions[index].retired)
   @draining_room -= room_if_draining(@shape, live - added, retired)
   @draining_room += room_if_draining(@shape, live, retired)
   @live_blocks += added
   @used_regions += Int(live > 0) - Int(live - added > 0)
   @used_at_peak = max(@used_at_peak, @used_regions)
-  if live == 0 { @unreadable.swap_remove(index) }
 }
 
 fn room_if_draining(shape: Geometry, live: Int, retired: Int) -> Int {

@@ -25,12 +25,10 @@ pub type Volume {
       or any Device.discards_in_flight() returned queued { queued <= @in_flight.size }
   }
   claim every method { @space.shape == old @space.shape }
-  claim every method except [allocate, leave_behind, occupy, free, retire] {
+  claim every method except [allocate, reserve, occupy, free, retire] {
     every block: Int { @space.held(block) == (old self).space.held(block) }
   }
-  claim every method except [retire, leave_behind, free_retired] {
-    @space.retired == old @space.retired
-  }
+  claim every method except [retire, reserve, free_retired] { @space.retired == old @space.retired }
 
 pub spec fn Volume.is_in_flight(self, index: Int) -> Bool { is_listed(@in_flight.items(), index) }
 
@@ -107,12 +105,8 @@ pub fn Volume.allocate(edit self, blocks: Int) -> List<Extent> {
   runs
 }
 
-// Gives up on moving a run of blocks, since its region has one that can't be read.
-//
-// The room that it would have taken is set aside until the next save, so that the other runs and
-// the catalog still go where they were rehearsed. Anywhere else they might be split into more
-// pieces than there's time to write, or room to list.
-pub fn Volume.leave_behind(edit self, run: Extent) {
+// Takes the room that this many new blocks would, and leaves it unused until the next save.
+pub fn Volume.reserve(edit self, blocks: Int) {
   claim if succeeds {
     every block: Int {
       @space.held(block) == (old self).space.held(block)
@@ -120,8 +114,7 @@ pub fn Volume.leave_behind(edit self, run: Extent) {
     }
   }
 
-  @space.mark_unreadable(@space.shape.region_of(run.first))
-  unused = @allocate(run.size())
+  unused = @allocate(blocks)
   for at, extent in unused {
     invariant every block: Int {
       @space.held(block) == (old self).space.held(block) + times_in(unused[at..], block)
@@ -150,6 +143,7 @@ pub fn Volume.set_emptying(edit self, regions: [Int], is_emptying: Bool) {
   @space.set_emptying(regions, is_emptying)
 }
 
+pub fn Volume.mark_unreadable(edit self, index: Int) { @space.mark_unreadable(index) }
 pub fn Volume.free_retired(edit self) { @space.free_retired() }
 pub fn Volume.start_period(edit self) { @space.start_period() }
 

@@ -1,4 +1,4 @@
-import ../tests/helpers { small_disk }
+import ../tests/helpers { extent, small_disk }
 
 with Device = small_disk(4)
 
@@ -47,4 +47,14 @@ test "a write doesn't wait for a running discard, if an earlier one has freed a 
   volume.discard([1, 2, 3])
   Device.advance(25ms)
   expect volume.allocate(4) == [Extent { first: 0, end: 4 }] and Device.meter.blocked == 0s
+}
+
+test "reserved room isn't used, and counts toward how full its region is, until it's freed" {
+  var volume = idle_volume()
+  expect volume.occupy(extent(0, 1)) and volume.occupy(extent(4, 6))
+  volume.reserve(1)
+  volume.retire(extent(4, 5))
+  expect volume.allocate(1) == [extent(7, 8)]
+  volume.free_retired()
+  expect volume.space.live_blocks == 3 and volume.allocate(1) == [extent(6, 7)]
 }

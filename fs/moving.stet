@@ -61,15 +61,15 @@ fn FileSystem.empty_regions(edit self, regions: [Int]) {
 
   @has_changed = true
   @volume.set_emptying(regions, true)
-  for name in @files_to_move() { @move_out(name) }
+  for name in @files_in_emptying_regions() { @move_out(name) }
   @save()
   @volume.set_emptying(regions, false)
 }
 
-fn FileSystem.files_to_move(self) -> List<Text> {
+fn FileSystem.files_in_emptying_regions(self) -> List<Text> {
   var names = List<Text>()
   for name, file in @files {
-    if file.has_blocks_to_move(@volume.space) { names.push(name) }
+    if file.is_in_emptying_region(@volume.space) { names.push(name) }
   }
 
   names
