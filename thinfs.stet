@@ -16,6 +16,7 @@ import ./core/forecast { Forecast, Period }
 import ./core/packing
 import ./core/rehearsal { Rehearsal }
 import ./core/space { Space }
+import ./core/totals { Totals }
 import ./core/volume { Volume, has_region }
 import ./device { Device, DeviceError }
 
@@ -101,14 +102,7 @@ pub unique type FileSystem {
   volume: Volume,
   books: Bookkeeping,
   files: Map<Text, File> = Map(),
-
-  // The bytes that the catalog takes for the files and the extents that they have so far.
-  catalog_size: Int = 0,
-
-  // The files whose buffers aren't empty, with the bytes in those and the blocks that they'll take.
-  buffered_files: Set<Text> = Set(),
-  buffered_bytes: Int = 0,
-  blocks_owed: Int = 0,
+  totals: Totals,
   has_changed: Bool = false,
   forecast: Forecast = Forecast.new(),
   moved_blocks: Int = 0,
@@ -119,16 +113,21 @@ pub unique type FileSystem {
   claim @failure is not none or every block: Int { @volume.space.held(block) == @owners_of(block) }
   claim @failure is not none or @has_changed or @volume.space.retired.is_empty()
   // The totals that decide when to write, to sync and to refuse never drift from the files.
-  claim @failure is not none or @catalog_size == @files.entry_list().sum(entry => entry_size(entry))
-  claim @failure is not none or @buffered_bytes == @files.values().sum(file => file.buffer.size)
+  claim @totals.block_size == @volume.space.shape.block_size
   claim @failure is not none
-    or @blocks_owed == @files.values().sum(file => file.owed(@volume.space.shape.block_size))
+    or @totals.catalog_size == @files.entry_list().sum(entry => entry_size(entry))
+  claim @failure is not none
+    or @totals.buffered_bytes == @files.values().sum(file => file.buffer.size)
+  claim @failure is not none
+    or @totals.blocks_owed == @files.values().sum(file => file.owed(@totals.block_size))
   // No append is left in memory unnoticed.
   claim every name, file in @files {
-    file.buffer.is_empty() or (@buffered_files.has(name) and @has_changed)
+    file.buffer.is_empty() or (@totals.buffered_files.has(name) and @has_changed)
   }
   claim @has_changed or every _, file in @files { not file.has_cut_block }
   claim every method { @volume.space.shape == old @volume.space.shape }
+  // Nothing else adds a file, drops one or changes its position, not even a sync in an append.
+  claim every method except [create, remove] { @files.keys() == (old @files).keys() }
   // No other call sends a discard, even by way of these three.
   claim every pub method except [between_matches, trim, pack] { Device.discard never called }
   // Nor does any other move a file's blocks, even by way of these two.
@@ -173,7 +172,8 @@ pub fn FileSystem.format(options: Options = Options {}) -> FileSystem fails Prob
   var volume = Volume.open()
   books = Bookkeeping.format(edit volume)
   volume.start_period()
-  FileSystem { options, volume, books }
+  totals = Totals.new(volume.space.shape.block_size)
+  FileSystem { options, volume, books, totals }
 }
 
 // Opens the file system that's on the device, as it was last synced. The device may have grown
@@ -196,9 +196,9 @@ pub fn FileSystem.mount(options: Options = Options {}) -> FileSystem fails Mount
   }
 
   volume.start_period()
-  var catalog_size = 0
-  for name, file in files { catalog_size += catalog.entry_size(name, file.pieces.size) }
-  fs = FileSystem { options, volume, books, files, catalog_size }
+  var totals = Totals.new(volume.space.shape.block_size)
+  for name, file in files { totals.add(name, file) }
+  fs = FileSystem { options, volume, books, files, totals }
   if fs.blocks_needed(0, 0) > fs.volume.space.free_blocks() { fail MountError.damaged }
   fs
 }
@@ -215,10 +215,10 @@ pub fn FileSystem.create(edit self, name: Str) fails Problem | DeviceError uses 
   @check_running()
   if @files.has(name) { fail Problem.exists(name) }
 
-  entry_bytes = catalog.entry_size(name, 0)
-  @make_room(0, entry_bytes)
-  @files[name] = File.new()
-  @catalog_size += entry_bytes
+  @make_room(0, catalog.entry_size(name, 0))
+  file = File.new()
+  @totals.add(name, file)
+  @files[name] = file
   @has_changed = true
 }
 
@@ -228,7 +228,10 @@ pub fn FileSystem.create(edit self, name: Str) fails Problem | DeviceError uses 
 pub fn FileSystem.append(edit self, name: Str, bytes: [u8]) fails Problem | DeviceError
     uses Device {
   @check_running()
-  found = @files.get(name) else fail Problem.missing(name)
+
+  // Looking the name up is much of a small append's time, so it's only done once.
+  position = @files.position(name) else fail Problem.missing(name)
+  found = @files.value_at(position)
   if found.buffer.is_empty() and not bytes.is_empty() { found.check_last_block(@volume.space) }
 
   blocks = found.blocks_to_add(bytes.size, @volume.space.shape.block_size)
@@ -237,23 +240,16 @@ pub fn FileSystem.append(edit self, name: Str, bytes: [u8]) fails Problem | Devi
   if bytes.is_empty() { return }
 
   @has_changed = true
-  if @buffered_bytes + bytes.size > @options.buffer_bytes {
+  if @totals.buffered_bytes + bytes.size > @options.buffer_bytes {
     @write_buffers()
     @write_out(name, bytes)
     return
   }
 
-  prove have_same_size(@files, old @files, name)
-  edit file = @files[name]
-  spec block_size = @volume.space.shape.block_size
-  prove blocks
-    == (file.length() + bytes.size).ceil_div(block_size) - file.length().ceil_div(block_size)
-  if file.buffer.is_empty() { @buffered_files.add(name) }
-
-  // If making room took a sync, there's no longer a block to replace.
-  @blocks_owed += blocks + file.blocks_to_replace(bytes.size)
+  edit file = @files.value_at(position)
+  share = @totals.share_of(name, file)
   file.add_to_buffer(bytes)
-  @buffered_bytes += bytes.size
+  @totals.update(name, share, file)
 }
 
 // Returns `count` bytes from `offset` on, or fewer if the file ends first.
@@ -272,10 +268,7 @@ pub fn FileSystem.remove(edit self, name: Str) fails Problem | DeviceError {
   @check_running()
   file = @files.swap_remove(name) else fail Problem.missing(name)
   file.give_up(edit @volume)
-  @buffered_files.swap_remove(name)
-  @buffered_bytes -= file.buffer.size
-  @blocks_owed -= file.blocks_owed(@volume.space.shape.block_size)
-  @catalog_size -= catalog.entry_size(name, file.pieces.size)
+  @totals.remove(name, file)
   @has_changed = true
 }
 
@@ -302,13 +295,9 @@ pub fn FileSystem.shorten(edit self, name: Str, size: Size) fails Problem | Devi
   if size > file.size() { fail Problem.too_short(name) }
   if size == file.size() { return }
 
-  block_size = @volume.space.shape.block_size
-  (pieces, buffered, owed) = (file.pieces.size, file.buffer.size, file.blocks_owed(block_size))
+  share = @totals.share_of(name, file)
   file.shorten(edit @volume, size)
-  @catalog_size -= (pieces - file.pieces.size) * catalog.bytes_per_extent
-  @buffered_bytes -= buffered - file.buffer.size
-  @blocks_owed -= owed - file.blocks_owed(block_size)
-  if file.buffer.is_empty() { @buffered_files.swap_remove(name) }
+  @totals.update(name, share, file)
   @has_changed = true
 }
 

@@ -230,8 +230,8 @@ pub fn File.blocks_to_replace(self, bytes: Int) -> Int {
 pub fn File.blocks_owed(self, block_size: BlockSize) -> Int {
   claim result == @owed(block_size)
 
-  replaced = Int(@has_cut_block and not @buffer.is_empty())
-  @size().ceil_div(block_size) - @stored.ceil_div(block_size) + replaced
+  if @buffer.is_empty() { return 0 }
+  @size().ceil_div(block_size) - @stored.ceil_div(block_size) + Int(@has_cut_block)
 }
 
 pub spec fn File.length(self) -> Int { @stored + @buffer.size }

@@ -55,6 +55,7 @@ pub fn choose(
   space: Space,
   books: Bookkeeping,
   files: Map<Text, File>,
+  catalog_size: Int,
   terms: Terms,
   has_time: fn(Int, Duration) -> Bool,
 ) -> List<Int>? {
@@ -69,7 +70,7 @@ pub fn choose(
   fullest_first = rehearsal.fullest_first(space, books)
   candidates = find_candidates(space, fullest_first, books.block_count, terms.percent)
   most = try largest_where(terms.fewest, candidates.size, tried => has_time(tried, 0s))
-  survey = Survey.new(space, files, fullest_first, candidates[..most])
+  survey = Survey.new(space, files, catalog_size, fullest_first, candidates[..most])
   count = try largest_where(terms.fewest, most, tried => {
     survey.time_to_empty(space, tried, terms) is some(work) and has_time(tried, work)
   })
@@ -105,13 +106,13 @@ fn find_candidates(
 fn Survey.new(
   space: Space,
   files: Map<Text, File>,
+  catalog_size: Int,
   take fullest_first: List<PartlyUsed>,
   candidates: [Int],
 ) -> Survey {
-  var places = Map<Int, Int>(), runs = List<Run>(), catalog_size = 0
+  var places = Map<Int, Int>(), runs = List<Run>()
   for place, index in candidates { places[index] = place }
-  for name, file in files {
-    catalog_size += catalog.entry_size(name, file.pieces.size)
+  for _, file in files {
     for piece in file.pieces {
       for run in split_by_region(piece.extent, space.shape) {
         place = places.get(space.shape.region_of(run.first)) else continue

@@ -44,7 +44,7 @@ fn FileSystem.regions_to_empty(self, percent: Percent, deadline: Deadline?) -> L
   spare = if deadline is none { 0 } else { @spare_regions() }
   fewest = max(1 - spare, 1)
   terms = packing.Terms { percent, fewest, chunk: @blocks_per_move(), cost: Device.io_cost() }
-  packing.choose(@volume.space, @books, @files, terms, (emptied, work) => {
+  packing.choose(@volume.space, @books, @files, @totals.catalog_size, terms, (emptied, work) => {
     deadline?.has_time_for(work, spare + emptied) else true
   })
 }
@@ -82,9 +82,9 @@ fn FileSystem.move_out(edit self, name: Str) {
 
   chunk = @blocks_per_move()
   edit file = @files[name]
-  pieces_before = file.pieces.size
+  share = @totals.share_of(name, file)
   moved = file.move_out(edit @volume, chunk) catch e { fail stop(edit @failure, e) }
-  @catalog_size += (file.pieces.size - pieces_before) * catalog.bytes_per_extent
+  @totals.update(name, share, file)
   @moved_blocks += moved
 }
 

@@ -24,8 +24,8 @@ fn FileSystem.make_room(edit self, blocks: Int, catalog_bytes: Int, replacements
 // for the one after that, or a full disk could never be emptied.
 fn FileSystem.blocks_needed(self, blocks: Int, catalog_bytes: Int) -> Int {
   // At worst, each block that hasn't been placed will be an extent of its own.
-  unplaced = @blocks_owed + blocks
-  catalog_size = @catalog_size + catalog_bytes + unplaced * catalog.bytes_per_extent
+  unplaced = @totals.blocks_owed + blocks
+  catalog_size = @totals.catalog_size + catalog_bytes + unplaced * catalog.bytes_per_extent
   next = bookkeeping.blocks_for(catalog_size, @volume.space.shape.block_size)
   unplaced + next + max(next - @books.block_count, 0)
 }
@@ -41,14 +41,12 @@ fn FileSystem.write_buffers(edit self) {
     every name: Text { have_same_size(@files, old @files, name) }
   }
 
-  names = @buffered_files.keys()
+  names = @totals.buffered_files.keys()
   for at, name in names {
     invariant every other, file in @files { file.buffer.is_empty() or names[at..].has(other) }
 
     @write_out(name, [])
   }
-
-  @buffered_files.clear()
 }
 
 fn FileSystem.write_out(edit self, name: Str, bytes: [u8]) {
@@ -64,11 +62,9 @@ fn FileSystem.write_out(edit self, name: Str, bytes: [u8]) {
   }
 
   edit file = @files[name]
-  pieces_before = file.pieces.size
-  @buffered_bytes -= file.buffer.size
-  @blocks_owed -= file.blocks_owed(@volume.space.shape.block_size)
+  share = @totals.share_of(name, file)
   file.write_out(edit @volume, bytes) catch e { fail stop(edit @failure, e) }
-  @catalog_size += (file.pieces.size - pieces_before) * catalog.bytes_per_extent
+  @totals.update(name, share, file)
 }
 
 fn FileSystem.save(edit self) {

@@ -25,7 +25,8 @@ test "a file that's removed before it's written out is never billed" {
   fs.append("a", sample(3000))
   fs.remove("a")
   fs.sync()
-  expect Device.billed_regions() == [0] and fs.blocks_owed == 0 and fs.buffered_bytes == 0
+  expect Device.billed_regions() == [0]
+  expect fs.totals.blocks_owed == 0 and fs.totals.buffered_bytes == 0
 }
 
 test "the whole buffer can be used again, each time that it has been written out" {
@@ -36,7 +37,7 @@ test "the whole buffer can be used again, each time that it has been written out
     for _ in 0..4 { fs.append("a", sample(64)) }
     expect Device.meter.writes == writes_before
     fs.append("a", sample(64))
-    expect Device.meter.writes > writes_before and fs.buffered_files.is_empty()
+    expect Device.meter.writes > writes_before and fs.totals.buffered_files.is_empty()
   }
 }
 
@@ -78,7 +79,8 @@ test "a disk that's full to the last byte can be emptied, down to its headers" {
   }
 
   // The headers take two of the 128 blocks, and there's room for two catalogs.
-  expect bookkeeping.blocks_for(fs.catalog_size + catalog.bytes_per_extent, 64) == catalog_blocks
+  expect bookkeeping.blocks_for(fs.totals.catalog_size + catalog.bytes_per_extent, 64)
+    == catalog_blocks
   expect size == (126 - 2 * catalog_blocks) * 64
   expect fs.create("b".repeat(100)) fails Problem.full
   fs.remove("a")
