@@ -2,6 +2,9 @@
 
 part of file
 
+// The caller may keep an answer, so it only has a byte of spare room for each this many bytes.
+const bytes_per_spare_byte = 8
+
 // Returns the bytes from `from` up to `to`.
 pub fn File.read(self, from: Int, to: Int, block_size: Int) -> List<u8> {
   require 0 <= from <= to <= @size()
@@ -11,26 +14,26 @@ pub fn File.read(self, from: Int, to: Int, block_size: Int) -> List<u8> {
   if from >= stored_end { return copy buffered }
 
   (first, end) = (from / block_size, stored_end.ceil_div(block_size))
-  count = to - from
-  room = max((end - first) * block_size, count)
-  var bytes = List.filled(room, u8(0))
+  (start, count) = (first * block_size, to - from)
+  var bytes = List.filled(max(end * block_size - start, count), u8(0))
   @read_blocks(first, end, edit bytes, block_size)
-  bytes.truncate(stored_end - first * block_size)
-  skipped = from - first * block_size
-
-  // The caller may keep the answer, so it mustn't hold much more than its bytes. But giving room
-  // back takes a copy, which isn't worth it for a large one.
-  if room - count > count / 8 {
-    var exact = List<u8>()
-    exact.reserve_exact(count)
-    exact.extend(bytes[skipped..])
-    exact.extend(buffered)
-    return exact
-  }
-
-  bytes.remove_range(0, skipped)
+  keep_range(edit bytes, from - start, stored_end - start, room: count)
   bytes.extend(buffered)
   bytes
+}
+
+// Keeps the bytes from `from` up to `to`, in a list with not much more than this room. Giving room
+// back takes a copy, which isn't worth it for the little that a large read has to spare.
+fn keep_range(edit bytes: List<u8>, from: Int, to: Int, room: Int) {
+  if bytes.size - room > room / bytes_per_spare_byte {
+    var exact = List<u8>()
+    exact.reserve_exact(room)
+    exact.extend(bytes[from..to])
+    bytes = exact
+  } else {
+    bytes.truncate(to)
+    bytes.remove_range(0, from)
+  }
 }
 
 // Reads the file's blocks from `first` up to `end` into the start of `bytes`.
