@@ -3,6 +3,7 @@
 part file/moving, file/reading, file/shortening, file/writing
 
 import ../device { BlockSize, Device, DeviceError, Extent, Geometry }
+import ./runs { split_by_region }
 import ./space { Space, times_in }
 import ./volume { Volume }
 

@@ -10,8 +10,9 @@
 import ../device { IoCost }
 import ./bookkeeping { Bookkeeping }
 import ./catalog
-import ./file { File, split_by_region }
+import ./file { File }
 import ./rehearsal { PartlyUsed, Rehearsal }
+import ./runs { split_by_region }
 import ./space { Space }
 
 pub type Percent = Int where 0 <= it <= 100
@@ -114,8 +115,8 @@ fn Survey.new(
   for place, index in candidates { places[index] = place }
   for _, file in files {
     for piece in file.pieces {
-      for run in split_by_region(piece.extent, space.shape) {
-        place = places.get(space.shape.region_of(run.first)) else continue
+      for (index, run) in split_by_region(piece.extent, space.shape) {
+        place = places.get(index) else continue
         runs.push(Run { place, blocks: run.size(), is_whole_piece: run == piece.extent })
       }
     }

@@ -4,6 +4,7 @@ import bitset { BitSet }
 import ../device { Extent, Geometry }
 import ./blocks { Blocks }
 import ./ranking { Ranking }
+import ./runs { split_by_region }
 
 // A region is billed when it's first used, and is only released by way of a discard.
 pub type State = released | billed | discarding
@@ -285,15 +286,15 @@ pub fn Space.occupy(edit self, extent: Extent) -> Bool {
   }
 
   if not (0 <= extent.first < extent.end <= @shape.block_count()) { return false }
-  for index in @shape.region_of(extent.first)..@shape.region_of(extent.end - 1) + 1 {
+  for (index, run) in split_by_region(extent, @shape) {
+    invariant extent.first <= _rest.first and _rest.end == extent.end
+    invariant _rest.region_blocks == @shape.region_blocks
     invariant every block: Int {
       Int(@is_live(block))
-        == Int((old self).is_live(block))
-          + Int(extent.has(block) and block < index * @shape.region_blocks)
+        == Int((old self).is_live(block)) + Int(extent.first <= block < _rest.first)
     }
 
     edit region = @regions[index]
-    run = extent.overlap(region.blocks.whole)
     if region.state == :discarding { return false }
     region.state = :billed
     was_free = region.blocks.occupy(run)
@@ -311,16 +312,16 @@ pub fn Space.free(edit self, extent: Extent) {
     @held(block) == (old self).held(block) - Int(extent.has(block))
   }
 
-  for index in @shape.region_of(extent.first)..@shape.region_of(extent.end - 1) + 1 {
+  for (index, run) in split_by_region(extent, @shape) {
+    invariant extent.first <= _rest.first and _rest.end == extent.end
+    invariant _rest.region_blocks == @shape.region_blocks
+
     // Just the extent's blocks in the earlier regions have been freed.
     invariant every block: Int {
-      @is_live(block)
-        == ((old self).is_live(block)
-          and not (extent.has(block) and block < index * @shape.region_blocks))
+      @is_live(block) == ((old self).is_live(block) and not (extent.first <= block < _rest.first))
     }
 
     edit region = @regions[index]
-    run = extent.overlap(region.blocks.whole)
     region.blocks.free(run)
     @finder.update(index, region)
     @update_live_totals(index, -run.size())
@@ -336,9 +337,8 @@ pub fn Space.retire(edit self, extent: Extent) {
     @held(block) == (old self).held(block) - Int(extent.has(block))
   }
 
-  for index in @shape.region_of(extent.first)..=@shape.region_of(extent.end - 1) {
-    region = @regions[index]
-    @set_retired(index, region.retired + extent.overlap(region.blocks.whole).size())
+  for (index, run) in split_by_region(extent, @shape) {
+    @set_retired(index, @regions[index].retired + run.size())
   }
 
   @set_aside(extent)
@@ -365,10 +365,7 @@ pub fn Space.free_retired(edit self) {
       @held(block) == (old self).held(block) + times_in((old @retired)[at..], block)
     }
 
-    for index in @shape.region_of(extent.first)..=@shape.region_of(extent.end - 1) {
-      @set_retired(index, 0)
-    }
-
+    for (index, _) in split_by_region(extent, @shape) { @set_retired(index, 0) }
     @free(extent)
   }
 }

@@ -3,8 +3,9 @@
 part of file
 
 pub fn File.is_in_emptying_region(self, space: Space) -> Bool {
-  shape = space.shape
-  @runs_by_region(shape).any(run => space.regions[shape.region_of(run.first)].is_emptying)
+  @pieces.any(piece => {
+    split_by_region(piece.extent, space.shape).any(((index, _)) => space.regions[index].is_emptying)
+  })
 }
 
 // Copies its blocks out of the regions that are being emptied, at most `chunk` at a time, and
@@ -108,24 +109,15 @@ pub fn File.runs_by_region(self, shape: Geometry) -> List<Extent> {
   for at, piece in @pieces {
     invariant every block: Int { times_in(runs, block) == times_among(@pieces[..at], block) }
 
-    runs.append(split_by_region(piece.extent, shape))
-  }
+    for (_, run) in split_by_region(piece.extent, shape) {
+      invariant piece.extent.first <= _rest.first and _rest.end == piece.extent.end
+      invariant every block: Int {
+        times_in(runs, block)
+          == times_among(@pieces[..at], block) + Int(piece.extent.first <= block < _rest.first)
+      }
 
-  runs
-}
-
-pub fn split_by_region(extent: Extent, shape: Geometry) -> List<Extent> {
-  require 0 <= extent.first < extent.end
-  claim every run in result { run.first < run.end }
-  claim every block: Int { times_in(result, block) == Int(extent.has(block)) }
-
-  var runs = List<Extent>(), first = extent.first
-  while first < extent.end {
-    invariant every block: Int { times_in(runs, block) == Int(extent.first <= block < first) }
-
-    end = min(extent.end, shape.extent_of(shape.region_of(first)).end)
-    runs.push(Extent { first, end })
-    first = end
+      runs.push(run)
+    }
   }
 
   runs
