@@ -211,7 +211,11 @@ pub fn Bookkeeping.load(edit volume: Volume) -> (Bookkeeping, List<u8>) {
 }
 
 // Returns both copies, and which is the first good one. A copy that can't be read is empty.
-fn read_headers(block_size: Int) -> (List<List<u8>>, Int) {
+fn read_headers(block_size: Size) -> (List<List<u8>>, Int) {
+  claim if succeeds {
+    every bytes in result.0 { bytes.size <= block_size }
+  }
+
   var copies = List<List<u8>>(), failure: DeviceError? = none
   for block in header_blocks.first..header_blocks.end {
     bytes = read_block(block, block_size) catch e {
