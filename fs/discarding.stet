@@ -8,6 +8,7 @@ fn FileSystem.discard_spare_regions(edit self, deadline: Deadline) {
 
   spare = end_period(edit @forecast, @volume.space, @options.horizon)
   @volume.start_period()
+  if spare <= 0 { return }
 
   // The regions that would be reused last go first.
   var idle = @volume.space.idle_regions()
