@@ -2,7 +2,10 @@
 //
 // Call it inside `with Device = …`, and always with the device that it was made on. After a
 // change fails with a DeviceError, so does every later call that can, until the disk is mounted
-// again. Until then, `names`, `size_of` and `usage` may be wrong. `append` has the one exception.
+// again. Until then, `names`, `size_of` and `usage` may be wrong.
+//
+// The one exception is an append to a file that ends partway through an unreadable block, in a
+// region that `usage` counts as unreadable. That fails with a DeviceError, but stops nothing.
 
 pub module
 
