@@ -21,8 +21,12 @@ expect_prints() {
   test "$(out/main)" = "$1"
 }
 
-sed -n '/^```stet$/,/^```$/p' "$package/README.md" | grep -v '^```' |
-  expect_prints "1 region is billed"
+# Prints the block of README.md that's marked with this language.
+readme_block() {
+  sed -n '/^```'"$1"'$/,/^```$/p' "$package/README.md" | grep -v '^```'
+}
+
+readme_block stet | expect_prints "$(readme_block text)"
 
 expect_prints "a 6 replay 1" <<'END'
 import local/thinfs { FileSystem }
