@@ -203,6 +203,8 @@ pub fn Bookkeeping.load(edit volume: Volume) -> (Bookkeeping, List<u8>) {
 
   // The next save relies on both copies being current.
   if copies[0] != copies[1] {
+    // Without this step, the proof that a copy fits in its block takes a long search.
+    prove copies[good].size.ceil_div(block_size) <= 1
     volume.write(1 - good, copies[good])
     Device.flush()
   }
@@ -213,11 +215,13 @@ pub fn Bookkeeping.load(edit volume: Volume) -> (Bookkeeping, List<u8>) {
 // Returns both copies, and which is the first good one. A copy that can't be read is empty.
 fn read_headers(block_size: Size) -> (List<List<u8>>, Int) {
   claim if succeeds {
-    every bytes in result.0 { bytes.size <= block_size }
+    0 <= result.1 < 2 and every bytes in result.0 { bytes.size <= block_size }
   }
 
   var copies = List<List<u8>>(), failure: DeviceError? = none
   for block in header_blocks.first..header_blocks.end {
+    invariant copies.size == block
+
     bytes = read_block(block, block_size) catch e {
       failure = e
       []
