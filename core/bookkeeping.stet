@@ -220,8 +220,6 @@ fn read_headers(block_size: Size) -> (List<List<u8>>, Int) {
 
   var copies = List<List<u8>>(), failure: DeviceError? = none
   for block in header_blocks.first..header_blocks.end {
-    invariant copies.size == block
-
     bytes = read_block(block, block_size) catch e {
       failure = e
       []

@@ -287,8 +287,6 @@ pub fn Space.occupy(edit self, extent: Extent) -> Bool {
 
   if not (0 <= extent.first < extent.end <= @shape.block_count()) { return false }
   for (index, run) in split_by_region(extent, @shape) {
-    invariant extent.first <= _rest.first and _rest.end == extent.end
-    invariant _rest.region_blocks == @shape.region_blocks
     invariant every block: Int {
       Int(@is_live(block))
         == Int((old self).is_live(block)) + Int(extent.first <= block < _rest.first)
@@ -313,9 +311,6 @@ pub fn Space.free(edit self, extent: Extent) {
   }
 
   for (index, run) in split_by_region(extent, @shape) {
-    invariant extent.first <= _rest.first and _rest.end == extent.end
-    invariant _rest.region_blocks == @shape.region_blocks
-
     // Just the extent's blocks in the earlier regions have been freed.
     invariant every block: Int {
       @is_live(block) == ((old self).is_live(block) and not (extent.first <= block < _rest.first))

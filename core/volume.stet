@@ -216,6 +216,8 @@ pub fn Volume.discard(edit self, regions: [Size]) {
     }
 
     invariant every done in regions[..at] { not (old self).space.is_discarding(done) }
+
+    // The extents cover just the regions that are done.
     invariant every block: Int {
       covers(extents, block)
         == any done in regions[..at] { done * size <= block < (done + 1) * size }

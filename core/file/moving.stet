@@ -107,10 +107,7 @@ pub fn File.runs_by_region(self, shape: Geometry) -> List<Extent> {
 
   var runs = List<Extent>()
   for at, piece in @pieces {
-    invariant every block: Int { times_in(runs, block) == times_among(@pieces[..at], block) }
-
     for (_, run) in split_by_region(piece.extent, shape) {
-      invariant piece.extent.first <= _rest.first and _rest.end == piece.extent.end
       invariant every block: Int {
         times_in(runs, block)
           == times_among(@pieces[..at], block) + Int(piece.extent.first <= block < _rest.first)
